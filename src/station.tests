@@ -1,0 +1,62 @@
+const headings = "# station: Mildura\n# latitude: -34.2\n# longitude: 142.1\n# elevation_m: 50\n"
+const top = headings + "streak,time,ra,dec\n"
+
+const two_streaks = top
+  + "late,2026-12-14T15:10:00.1Z,103,-20\n"
+  + "#1,2026-12-15T02:00:00+11:00,90,-10\n"
+  + "late,2026-12-14T15:10:00Z,100,-20\n"
+
+fn problem_with(file: Str) -> Text {
+  _ = parse(file) catch e { return "{e}" }
+  "none"
+}
+
+test "rows are gathered into streaks, and both are put in order of time" {
+  station = parse(two_streaks)
+  expect station.name == "Mildura"
+  expect station.place == Place { latitude: -34.2, longitude: 142.1, height_km: 0.05 }
+  expect station.streaks.map(each => "{each.name} {each.start()} {each.duration()}").join(", ")
+    == "#1 2026-12-14T15:00:00.000Z 0s, late 2026-12-14T15:10:00.000Z 100ms"
+}
+
+test "a cloudy night has no streaks" { expect parse(top).streaks.is_empty() }
+
+test "comments, other columns, spaces, capitals, CR LF and a byte-order mark are fine" {
+  file = "\u{feff}# A clear night\n\n# lens: 4 mm\n{headings}"
+    + "Dec, RA, mag, Time, Streak\n-20, 100, 2.5, 2026-12-14T15:10:00Z, A1\n"
+  expect parse(file.replace("\n", "\r\n")).streaks
+    == parse(top + "A1,2026-12-14T15:10:00Z,100,-20").streaks
+}
+
+test "a mistake in the headings is named" {
+  expect problem_with("") == "there's no \"# station: ...\" line above the table"
+  expect problem_with(top.replace("-34.2", "34S"))
+    == "line 2: latitude must be a number from -90 to 90"
+  expect problem_with(top.replace("142.1", "181"))
+    == "line 3: longitude must be a number from -180 to 180"
+  expect problem_with("# latitude: 1\n" + top) == "line 3: latitude is given twice"
+  expect problem_with(headings) == "the table has no streak column"
+  expect problem_with(top.replace(",dec", "")) == "the table has no dec column"
+}
+
+test "a mistake in a row is named, with its line" {
+  row = "A,2026-12-14T15:10:00Z,100,-20\n"
+  with_row = top + row
+  expect problem_with(with_row.replace("Z", ""))
+    == "line 6: time must be like 2026-12-14T15:04:05.120Z"
+  expect problem_with(with_row.replace("100", each("361", "-1", "nan", "1e999", "")))
+    == "line 6: ra must be a number from 0 to 360"
+  expect problem_with(with_row.replace("-20", "-91"))
+    == "line 6: dec must be a number from -90 to 90"
+  expect problem_with(with_row.replace("A,", " ,")) == "line 6: the streak has no name"
+  expect problem_with(with_row + "A,1\n").starts_with("line 7: ")
+  expect problem_with(with_row + row)
+    == "line 7: this streak already has a row for this time, on line 6"
+}
+
+test "a damaged file is read or refused, and never panics" (position: u16, new_byte: u8?) {
+  var file = copy two_streaks.bytes
+  index = Int(position) % file.size
+  if new_byte is some(byte) { file[index] = byte } else { file.truncate(index) }
+  _ = problem_with(file.utf8_lossy())
+}

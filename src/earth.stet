@@ -108,3 +108,7 @@ pub fn sky_direction_of(vector: Vector, time: Moment) -> SkyDirection {
 pub fn degrees_between(a: Vector, b: Vector) -> F64 {
   a.cross(b).length().atan2(a.dot(b)).to_degrees()
 }
+
+// Allows 3 degrees for refraction, and for the lower horizon of a camera on a hill. Both are unit
+// vectors.
+pub fn is_below_horizon(sight: Vector, up: Vector) -> Bool { sight.dot(up) < -0.052 }

@@ -1,0 +1,46 @@
+// A made-up sky for the tests: flights with known paths, and the streaks that cameras see of them.
+import ./earth { Place, turned_east }
+import ./streak { Sample, Streak }
+import ./trajectory { Cameras }
+
+// 2026-12-14T12:00:00Z
+pub const dusk = Moment.from_seconds(1_797_249_600)
+
+pub fn place(latitude: F64, longitude: F64, height_km: F64) -> Place {
+  Place { latitude, longitude, height_km }
+}
+
+// These are 92 km apart.
+pub const west = place(-34.2, 141.0, 0.05)
+pub const east = place(-34.2, 142.0, 0.05)
+pub const cameras = Cameras { first: west, second: east, min_angle: 10.0 }
+
+// By default, a meteor that flies south between the cameras.
+pub data Flight {
+  start: Moment = dusk,
+  begin: Place = place(-34.0, 141.5, 105.0),
+  end: Place = place(-34.25, 141.45, 80.0),
+  speed_km_s: F64 = 35.0,
+}
+
+// The streak that a camera records, with `clock_error` added to its times, if it sees the part of
+// the flight between the shares `from` and `to`.
+pub fn Flight.seen(
+  self,
+  camera: Place,
+  clock_error: Duration = 0s,
+  name: Str = "S",
+  from: F64 = 0.0,
+  to: F64 = 1.0,
+) -> Streak {
+  seconds = (@end.position() - @begin.position()).length() / @speed_km_s
+  Streak(name, List.filled_by(9, step => {
+    share = from + (to - from) * F64(step) / 8.0
+    elapsed = Duration.from_float_seconds(seconds * share) else panic("the flight ends")
+    sight = (@begin.position().mix(@end.position(), share) - camera.position()).normalize_or_zero()
+    Sample {
+      time: @start + elapsed + clock_error,
+      direction: turned_east(sight, -earth.turn_in(clock_error)),
+    }
+  }))
+}

@@ -1,0 +1,195 @@
+// Estimates the second clock's error from the time gaps between streaks. Chance pairs scatter,
+// while true ones share a gap that creeps along a straight line as the clock drifts.
+
+pub type MaxOffset = Duration where 0s <= it <= 24h, "must be from 0s to 24h"
+pub type MaxDrift = F64 where 0.0 <= it <= 60.0, "must be from 0 to 60 seconds an hour"
+pub type Tolerance = Duration where 10ms <= it <= 1m, "must be from 10ms to 1m"
+pub type MinPairs = Int where it >= 2, "must be at least 2, since one gap doesn't recur"
+
+// `max_drift` is in seconds an hour. `tolerance` is how far a true pair's gap may be from the line.
+pub data Limits {
+  max_offset: MaxOffset = 10m,
+  max_drift: MaxDrift = 2.0,
+  tolerance: Tolerance = 500ms,
+  min_pairs: MinPairs = 3,
+}
+
+// Two streaks, by their positions in their stations, that would be one meteor if the second clock
+// was `gap` ahead when the first read `time`.
+pub data Vote { first: Int, second: Int, time: Moment, gap: Duration }
+
+// How far ahead the second clock is. `drift` is in seconds a second.
+pub data ErrorLine { time: Moment, offset_seconds: F64, drift: F64 }
+
+const no_error = ErrorLine { time: Moment.epoch(), offset_seconds: 0.0, drift: 0.0 }
+
+// A line, and independent votes that agree with it, in order of time.
+pub data Fit { line: ErrorLine, support: List<Vote> }
+
+// `rival` is the most independent pairs that agree on some other line.
+pub type Estimate =
+  | corrected(fit: Fit, rival: Int)
+  | too_few(pairs: Int)
+  | unclear(pairs: Int, rival: Int)
+
+// Streaks that are closer than this may be pieces of one event, such as a meteor that broke up.
+const min_spacing = 10s
+
+// `time` goes by the first clock.
+pub fn ErrorLine.at(self, time: Moment) -> Duration {
+  Duration.from_float_seconds(@offset_seconds + @drift * (time - @time).float_seconds())
+    else panic("the offset and the drift are limited")
+}
+
+// The error that pairing allows for, which is none unless there's a correction.
+pub fn Estimate.error_at(self, time: Moment) -> Duration {
+  claim if self is not :corrected(..) { result == 0s }
+
+  if self is :corrected(fit, _) { fit.line.at(time) } else { 0s }
+}
+
+fn Vote.agrees_with(self, line: ErrorLine, tolerance: Duration) -> Bool {
+  (@gap - line.at(@time)).abs() <= tolerance
+}
+
+// No two of the votes share a streak, or come within 10 seconds of each other.
+pub spec fn are_independent(votes: [Vote]) -> Bool {
+  every j in 0..votes.size {
+    every i in 0..j {
+      votes[i].first != votes[j].first
+        and votes[i].second != votes[j].second
+        and votes[j].time - votes[i].time >= 10s
+    }
+  }
+}
+
+pub fn estimate(votes: [Vote], limits: Limits) -> Estimate {
+  claim if result is :corrected(fit, _) {
+    fit.support.size >= limits.min_pairs and are_independent(fit.support)
+  }
+
+  claim if result is :corrected(fit, _) {
+    every vote in fit.support {
+      votes.has(vote) and (vote.gap - fit.line.at(vote.time)).abs() <= limits.tolerance
+    }
+  }
+
+  best = best_fit(votes, limits)
+  pairs = best.support.size
+  if pairs < limits.min_pairs { return :too_few(pairs) }
+
+  // On a crowded night, a few chance pairs always line up. The best line through the other votes
+  // shows how many. It also catches a clock that was reset partway through the night.
+  others = votes.filter(vote => not vote.agrees_with(best.line, limits.tolerance))
+  rival = best_fit(others, limits).support.size
+  if pairs < 2 * rival { :unclear(pairs, rival) } else { :corrected(best, rival) }
+}
+
+fn best_fit(votes: [Vote], limits: Limits) -> Fit {
+  claim are_independent(result.support)
+  claim every vote in result.support {
+    votes.has(vote) and vote.agrees_with(result.line, limits.tolerance)
+  }
+
+  // The band is only roughly placed, so the line is fitted again to the votes that it then takes
+  // in.
+  rough = least_squares(fullest_band(votes, limits), limits)
+  line = least_squares(support_for(rough, votes, limits.tolerance), limits)
+  Fit { line, support: support_for(line, votes, limits.tolerance) }
+}
+
+fn support_for(line: ErrorLine, votes: [Vote], tolerance: Duration) -> List<Vote> {
+  claim are_independent(result)
+  claim every vote in result { votes.has(vote) and vote.agrees_with(line, tolerance) }
+
+  independent(votes.filter(vote => vote.agrees_with(line, tolerance)))
+}
+
+// Goes through the votes in order of time, and keeps each that's independent of those already kept.
+fn independent(votes: [Vote]) -> List<Vote> {
+  claim are_independent(result)
+  claim every vote in result { votes.has(vote) }
+
+  var kept = List<Vote>(), firsts = Set<Int>(), seconds = Set<Int>()
+  for vote in votes.sorted_by(each => each.time) {
+    invariant are_independent(kept)
+    invariant every each in kept {
+      votes.has(each)
+        and firsts.has(each.first)
+        and seconds.has(each.second)
+        and each.time <= kept[kept.size - 1].time
+    }
+
+    if kept.last() is some(last) and vote.time - last.time < min_spacing { continue }
+    if firsts.has(vote.first) or seconds.has(vote.second) { continue }
+    kept.push(vote)
+    firsts.add(vote.first)
+    seconds.add(vote.second)
+  }
+
+  kept
+}
+
+// A vote, and its gap in seconds once a trial drift is taken out.
+data Levelled { seconds: F64, vote: Vote }
+
+// Tries each drift, and slides a band that's two tolerances wide across the gaps. Returns the most
+// independent votes that it finds in one band.
+fn fullest_band(votes: [Vote], limits: Limits) -> List<Vote> {
+  start = votes.map(vote => vote.time).min() else return []
+  end = votes.map(vote => vote.time).max() else return []
+  tolerance = limits.tolerance.float_seconds()
+  var best = List<Vote>(), levelled = votes.map(vote => Levelled { seconds: 0.0, vote })
+  for drift in trial_drifts(end - start, limits) {
+    for edit each in levelled {
+      each.seconds =
+        each.vote.gap.float_seconds() - drift * (each.vote.time - start).float_seconds()
+    }
+
+    levelled.sort_by(each => each.seconds)
+    var past = 0, last_tried = -F64.infinity()
+    for from, lowest in levelled {
+      while past < levelled.size and levelled[past].seconds <= lowest.seconds + 2.0 * tolerance {
+        past += 1
+      }
+
+      // Trying every band of a dense cluster would take quadratic time, and find little more.
+      if past - from <= best.size or lowest.seconds < last_tried + tolerance / 8.0 { continue }
+      last_tried = lowest.seconds
+      found = independent(levelled[from..past].map(each => each.vote))
+      if found.size > best.size { best = found }
+    }
+  }
+
+  best
+}
+
+// Returns drifts that differ by one tolerance over the span, gentlest first so that it wins a tie.
+fn trial_drifts(span: Duration, limits: Limits) -> List<F64> {
+  seconds = span.float_seconds()
+  tolerance = limits.tolerance.float_seconds()
+
+  // The error stays within `max_offset` either way, which bounds the work however long the span is.
+  most_change = min(limits.max_drift / 3600.0 * seconds, 2.0 * limits.max_offset.float_seconds())
+  steps = (most_change / tolerance).round().to_int() else panic("the change is limited")
+  var drifts: List<F64> = [0.0]
+  for step in 1..=steps {
+    drift = F64(step) * tolerance / seconds
+    drifts.extend([drift, -drift])
+  }
+
+  drifts
+}
+
+// The closest line to the votes whose drift is within the limit.
+fn least_squares(votes: [Vote], limits: Limits) -> ErrorLine {
+  origin = (votes.first() else return no_error).time
+  points = votes.map(vote => ((vote.time - origin).float_seconds(), vote.gap.float_seconds()))
+  mean_time = points.sum(((time, _)) => time) / F64(points.size)
+  mean_gap = points.sum(((_, gap)) => gap) / F64(points.size)
+  spread = points.sum(((time, _)) => (time - mean_time).powi(2))
+  rise = points.sum(((time, gap)) => (time - mean_time) * (gap - mean_gap))
+  steepest = limits.max_drift / 3600.0
+  drift = if spread > 0.0 { (rise / spread).clamp(-steepest, steepest) } else { 0.0 }
+  ErrorLine { time: origin, offset_seconds: mean_gap - drift * mean_time, drift }
+}

@@ -1,0 +1,79 @@
+import random
+import ./sky { dusk }
+
+// Votes that share no streak, from times after dusk and gaps.
+fn votes_of(points: [(Duration, Duration)]) -> List<Vote> {
+  List.filled_by(points.size, i => {
+    Vote { first: i, second: i, time: dusk + points[i].0, gap: points[i].1 }
+  })
+}
+
+fn estimate_of(points: [(Duration, Duration)]) -> Estimate { estimate(votes_of(points), Limits {}) }
+
+fn scattered(count: Int, seed: Int) -> List<(Duration, Duration)> {
+  var rng = random.new(seed)
+  List.filled_by(count, _ => (1s * rng.below(36_000), 1ms * rng.between(-600_000, 600_000)))
+}
+
+test "three pairs with one gap correct the clock, and two don't" {
+  found = estimate_of([(0h, 42s), (1h, 42s), (2h, 42s), (3h, -300s)])
+  expect found is :corrected(fit, 1) and fit.support.size == 3
+  expect found.error_at(dusk + 5h) == 42s
+  expect estimate_of([(0h, 42s), (1h, 42s), (3h, -300s)]) == :too_few(2)
+  expect estimate_of([]) == :too_few(0)
+}
+
+test "the minimum is the user's to choose" {
+  votes = votes_of([(0h, 42s), (1h, 42s), (2h, 42s)])
+  expect estimate(votes, Limits { min_pairs: 4 }) == :too_few(3)
+  expect estimate(votes[..2], Limits { min_pairs: 2 }) is :corrected(..)
+}
+
+test "pieces of one event count once" {
+  expect estimate_of([(0s, 42s), (0s, 42s), (1s, 42s), (9999ms, 42s), (1h, 42s)]) == :too_few(2)
+  expect estimate_of([(0s, 42s), (10s, 42s), (20s, 42s)]) is :corrected(..)
+}
+
+test "a streak counts once" {
+  var votes = votes_of([(0h, 42s), (1h, 42s), (2h, 42s)])
+  if each(true, false) { votes[2].first = 0 } else { votes[2].second = 0 }
+  expect estimate(votes, Limits {}) == :too_few(2)
+}
+
+test "a drift beyond the limit isn't followed" {
+  votes = votes_of([(0h, 0s), (2h, 10s), (4h, 20s)])
+  expect estimate(votes, Limits {}) == :too_few(1)
+  expect estimate(votes, Limits { max_drift: 6.0 }).error_at(dusk + 3h) == 15s
+}
+
+test "a drifting clock is followed through jitter and chance pairs" (
+  offset: i8,
+  drift: i8,
+  seed: u16,
+) {
+  var rng = random.new(seed), points = scattered(100, seed)
+  for i in 0..21 {
+    error = 4s * Int(offset) + 7ms * Int(drift) * i
+    points.push((30m * i, error + 1ms * rng.between(-200, 200)))
+  }
+
+  rng.shuffle(edit points)
+  found = estimate_of(points)
+  expect (found.error_at(dusk) - 4s * Int(offset)).abs() < 250ms
+  expect (found.error_at(dusk + 10h) - 4s * Int(offset) - 140ms * Int(drift)).abs() < 250ms
+}
+
+test "chance pairs that line up on a crowded night correct nothing" {
+  expect estimate_of(scattered(1000, each(0..5))) is :unclear(..)
+}
+
+test "a clock that was reset gets no correction, unless one part far outweighs the other" {
+  before = List.filled_by(6, i => (10m * i, 42s))
+  after = List.filled_by(4, i => (5h + 10m * i, 0s))
+  expect estimate_of(before + after) == :unclear(6, 4)
+  expect estimate_of(before + after[..3]) is :corrected(_, 3)
+}
+
+test "votes that are thousands of years apart don't stall the search" {
+  expect estimate_of([(0h, 42s), (1h, 42s), (2h, 42s), (24h * 2_000_000, 42s)]) is :corrected(..)
+}

@@ -58,7 +58,7 @@ const min_sight_degrees = 5.0
 
 // Both cameras have to see this share of the shorter track, and time it alike.
 const min_overlap = 1.0 / 3.0
-const max_speed_mismatch = 0.2
+pub const max_speed_mismatch = 0.2
 
 // Supposes that the streaks were seen together, whatever the second clock says.
 pub fn solve(cameras: Cameras, first: Streak, second: Streak) -> Verdict {

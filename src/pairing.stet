@@ -1,0 +1,160 @@
+// Finds the meteors that two stations shared. Streaks are named by their positions in their lists.
+import ./clock { Estimate, Limits, Vote }
+import ./streak { Streak }
+import ./trajectory { Cameras, Trajectory, Verdict, solve }
+
+// Two streaks that were seen together by the corrected clock, and what geometry says of them.
+pub data Candidate { first: Size, second: Size, verdict: Verdict }
+
+pub data Meteor { first: Size, second: Size, path: Trajectory }
+
+// The meteors are in the order of their first streaks. The votes and the candidates are kept to
+// explain the streaks that are left over.
+pub data Pairing {
+  votes: List<Vote>,
+  clock: Estimate,
+  candidates: List<Candidate>,
+  meteors: List<Meteor>,
+}
+
+pub spec fn share_no_streak(meteors: [Meteor]) -> Bool {
+  every j in 0..meteors.size {
+    every i in 0..j {
+      meteors[i].first != meteors[j].first and meteors[i].second != meteors[j].second
+    }
+  }
+}
+
+pub fn pair(cameras: Cameras, firsts: [Streak], seconds: [Streak], limits: Limits) -> Pairing {
+  claim share_no_streak(result.meteors)
+
+  // Each path is the one that geometry gives for its own two streaks, and agrees with the clock.
+  claim every meteor in result.meteors {
+    meteor.first < firsts.size
+      and meteor.second < seconds.size
+      and solve(cameras, firsts[meteor.first], seconds[meteor.second]) is :meteor(path)
+      and identical(path, meteor.path)
+  }
+
+  claim every meteor in result.meteors { meteor.path.plane_angle >= cameras.min_angle }
+  claim every meteor in result.meteors {
+    timing_miss(meteor.path, result.clock) <= limits.tolerance
+  }
+
+  claim if result.clock is :corrected(fit, _) {
+    fit.support.size >= limits.min_pairs and clock.are_independent(fit.support)
+  }
+
+  votes = gather_votes(cameras, firsts, seconds, limits.max_offset)
+  estimate = clock.estimate(votes, limits)
+  candidates = gather_candidates(cameras, firsts, seconds, estimate, limits.tolerance)
+  meteors = one_to_one(ranked(candidates, estimate, limits.tolerance))
+  Pairing { votes, clock: estimate, candidates, meteors }
+}
+
+// Whether the streaks overlap in time, or come within `slack` of it, if the second clock is `error`
+// ahead.
+fn are_together(first: Streak, second: Streak, error: Duration, slack: Duration) -> Bool {
+  second.start() - error <= first.end() + slack and first.start() <= second.end() - error + slack
+}
+
+// Only a pair that could be a meteor votes for its gap. Otherwise two aircraft's beacons, flashing
+// in step, would outvote a night of meteors.
+fn gather_votes(
+  cameras: Cameras,
+  firsts: [Streak],
+  seconds: [Streak],
+  max_offset: Duration,
+) -> List<Vote> {
+  var votes = List<Vote>()
+  for i, first in firsts {
+    for j, second in seconds {
+      if not are_together(first, second, 0s, max_offset) { continue }
+      if solve(cameras, first, second) is :meteor(path) and path.gap.abs() <= max_offset {
+        votes.push(Vote { first: i, second: j, time: path.start, gap: path.gap })
+      }
+    }
+  }
+
+  votes
+}
+
+fn gather_candidates(
+  cameras: Cameras,
+  firsts: [Streak],
+  seconds: [Streak],
+  estimate: Estimate,
+  tolerance: Duration,
+) -> List<Candidate> {
+  claim every each in result {
+    each.first < firsts.size
+      and each.second < seconds.size
+      and identical(each.verdict, solve(cameras, firsts[each.first], seconds[each.second]))
+  }
+
+  claim every each in result {
+    if each.verdict is :meteor(path) { path.plane_angle >= cameras.min_angle }
+  }
+
+  var candidates = List<Candidate>()
+  for i, first in firsts {
+    error = estimate.error_at(first.start())
+    for j, second in seconds {
+      if are_together(first, second, error, tolerance) {
+        candidates.push(Candidate { first: i, second: j, verdict: solve(cameras, first, second) })
+      }
+    }
+  }
+
+  candidates
+}
+
+// How far apart the cameras put the meteor's passing of one point, once the clock is corrected.
+pub fn timing_miss(path: Trajectory, estimate: Estimate) -> Duration {
+  (path.gap - estimate.error_at(path.start)).abs()
+}
+
+// The candidates that pass every test, with the closest agreement in timing and speed first.
+fn ranked(candidates: [Candidate], estimate: Estimate, tolerance: Duration) -> List<Meteor> {
+  claim every meteor in result {
+    timing_miss(meteor.path, estimate) <= tolerance and any each in candidates {
+      each.first == meteor.first
+        and each.second == meteor.second
+        and each.verdict is :meteor(path)
+        and identical(path, meteor.path)
+    }
+  }
+
+  var passed = List<Meteor>()
+  for candidate in candidates {
+    if candidate.verdict is :meteor(path) and timing_miss(path, estimate) <= tolerance {
+      passed.push(Meteor { first: candidate.first, second: candidate.second, path })
+    }
+  }
+
+  passed.sorted_by(meteor => {
+    timing_miss(meteor.path, estimate).float_seconds() / tolerance.float_seconds()
+      + meteor.path.speed_mismatch / trajectory.max_speed_mismatch
+  })
+}
+
+// Gives each streak to the first meteor that asks for it.
+fn one_to_one(proposed: [Meteor]) -> List<Meteor> {
+  claim share_no_streak(result)
+  claim every meteor in result {
+    any each in proposed { identical(each, meteor) }
+  }
+
+  // A pair is only dropped if one of its streaks went to another.
+  claim every each in proposed {
+    any meteor in result { meteor.first == each.first or meteor.second == each.second }
+  }
+
+  var kept = List<Meteor>()
+  for meteor in proposed {
+    if kept.any(other => other.first == meteor.first or other.second == meteor.second) { continue }
+    kept.insert(kept.partition_point(other => other.first < meteor.first), meteor)
+  }
+
+  kept
+}

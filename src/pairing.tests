@@ -1,0 +1,74 @@
+import ./sky { Flight, cameras, dusk, east, place, west }
+
+fn pairing_of(firsts: [Streak], seconds: [Streak]) -> Pairing {
+  pair(cameras, firsts, seconds, Limits {})
+}
+
+fn pairs_of(firsts: [Streak], seconds: [Streak]) -> List<(Int, Int)> {
+  pairing_of(firsts, seconds).meteors.map(meteor => (Int(meteor.first), Int(meteor.second)))
+}
+
+fn hourly(count: Int) -> List<Flight> {
+  List.filled_by(count, i => Flight { start: dusk + 1h * i })
+}
+
+test "meteors are paired across a clock that's off and drifting" {
+  flights = hourly(5)
+  offset = each(-9m, 0s, 42s)
+  firsts = flights.map(flight => flight.seen(west))
+  seconds = flights.map(flight => flight.seen(east, offset + (flight.start - dusk) / 3600))
+  expect pairs_of(firsts, seconds) == [(0, 0), (1, 1), (2, 2), (3, 3), (4, 4)]
+  expect (pairing_of(firsts, seconds).clock.error_at(dusk + 4h) - offset - 4s).abs() < 1ms
+}
+
+test "with too few pairs, the clocks are used as they are" {
+  flights = hourly(2)
+  firsts = flights.map(flight => flight.seen(west))
+  expect pairs_of(firsts, flights.map(flight => flight.seen(east, 42s))).is_empty()
+  expect pairs_of(firsts, flights.map(flight => flight.seen(east, 510ms))).is_empty()
+  expect pairs_of(firsts, flights.map(flight => flight.seen(east, 490ms))) == [(0, 0), (1, 1)]
+}
+
+test "an error beyond the largest offset isn't looked for" {
+  flights = hourly(3)
+  firsts = flights.map(flight => flight.seen(west))
+  seconds = flights.map(flight => flight.seen(east, 20m))
+  expect pairing_of(firsts, seconds).clock == :too_few(0)
+  expect pair(cameras, firsts, seconds, Limits { max_offset: 21m }).meteors.size == 3
+}
+
+test "a gap that recurs without geometry to back it corrects nothing and pairs nothing" {
+  flights = hourly(8)
+  gap = each(0s, 42s)
+  found = pairing_of(
+    flights.map(flight => flight.seen(west)),
+    flights.map(flight => Flight { ..flight, speed_km_s: 60.0 }.seen(east, gap)),
+  )
+
+  expect found.clock == :too_few(0) and found.meteors.is_empty()
+}
+
+test "of two streaks that would fit, the closer gets the meteor" {
+  flight = Flight {}
+  worse = each(flight.seen(east, -300ms), Flight { speed_km_s: 38.0 }.seen(east))
+  expect pairs_of([flight.seen(west)], [worse, flight.seen(east)]) == [(0, 1)]
+}
+
+test "a streak that was recorded twice makes one meteor" {
+  first = Flight {}.seen(west)
+  second = Flight {}.seen(east)
+  expect pairs_of([first, first], [second]) == [(0, 0)]
+  expect pairs_of([first], [second, second]) == [(0, 0)]
+}
+
+test "two meteors of one shower at one moment each find their own partner" {
+  one = Flight {}
+  other = Flight { begin: place(-34.0, 141.55, 105.0), end: place(-34.25, 141.5, 80.0) }
+  expect pairs_of([one.seen(west), other.seen(west)], [other.seen(east), one.seen(east)])
+    == [(0, 1), (1, 0)]
+}
+
+test "a station with no streaks shares no meteors" {
+  expect pairs_of([], [Flight {}.seen(east)]).is_empty()
+  expect pairs_of([Flight {}.seen(west)], []).is_empty()
+}

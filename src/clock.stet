@@ -8,10 +8,10 @@ pub type MinPairs = Int where it >= 2, "must be at least 2, since one gap doesn'
 
 // `max_drift` is in seconds an hour. `tolerance` is how far a true pair's gap may be from the line.
 pub data Limits {
-  max_offset: MaxOffset = 10m,
-  max_drift: MaxDrift = 2.0,
-  tolerance: Tolerance = 500ms,
-  min_pairs: MinPairs = 3,
+  max_offset: MaxOffset,
+  max_drift: MaxDrift,
+  tolerance: Tolerance,
+  min_pairs: MinPairs,
 }
 
 // Two streaks, by their positions in their stations, that would be one meteor if the second clock

@@ -1,5 +1,5 @@
 import random
-import ./sky { dusk }
+import ./sky { dusk, usual }
 
 // Votes that share no streak, from times after dusk and gaps.
 fn votes_of(points: [(Duration, Duration)]) -> List<Vote> {
@@ -8,7 +8,7 @@ fn votes_of(points: [(Duration, Duration)]) -> List<Vote> {
   })
 }
 
-fn estimate_of(points: [(Duration, Duration)]) -> Estimate { estimate(votes_of(points), Limits {}) }
+fn estimate_of(points: [(Duration, Duration)]) -> Estimate { estimate(votes_of(points), usual) }
 
 fn scattered(count: Int, seed: Int) -> List<(Duration, Duration)> {
   var rng = random.new(seed)
@@ -25,8 +25,8 @@ test "three pairs with one gap correct the clock, and two don't" {
 
 test "the minimum is the user's to choose" {
   votes = votes_of([(0h, 42s), (1h, 42s), (2h, 42s)])
-  expect estimate(votes, Limits { min_pairs: 4 }) == :too_few(3)
-  expect estimate(votes[..2], Limits { min_pairs: 2 }) is :corrected(..)
+  expect estimate(votes, Limits { ..usual, min_pairs: 4 }) == :too_few(3)
+  expect estimate(votes[..2], Limits { ..usual, min_pairs: 2 }) is :corrected(..)
 }
 
 test "pieces of one event count once" {
@@ -37,13 +37,13 @@ test "pieces of one event count once" {
 test "a streak counts once" {
   var votes = votes_of([(0h, 42s), (1h, 42s), (2h, 42s)])
   if each(true, false) { votes[2].first = 0 } else { votes[2].second = 0 }
-  expect estimate(votes, Limits {}) == :too_few(2)
+  expect estimate(votes, usual) == :too_few(2)
 }
 
 test "a drift beyond the limit isn't followed" {
   votes = votes_of([(0h, 0s), (2h, 10s), (4h, 20s)])
-  expect estimate(votes, Limits {}) == :too_few(1)
-  expect estimate(votes, Limits { max_drift: 6.0 }).error_at(dusk + 3h) == 15s
+  expect estimate(votes, usual) == :too_few(1)
+  expect estimate(votes, Limits { ..usual, max_drift: 6.0 }).error_at(dusk + 3h) == 15s
 }
 
 test "a drifting clock is followed through jitter and chance pairs" (

@@ -4,13 +4,21 @@
 import cli
 import io
 import system
+import ./clock
+import ./pairing
 import ./report
 import ./station { Station }
+import ./trajectory
 
 // Pairs the streaks that two sky cameras saw in one night, and lists the meteors that they shared.
 data Options {
-  first: cli.File,   // the station whose clock is trusted
-  second: cli.File,  // the station whose clock may be off
+  first: cli.File,                       // the station whose clock is trusted
+  second: cli.File,                      // the station whose clock may be off
+  max_offset: clock.MaxOffset = 10m,     // the largest clock error to look for
+  max_drift: clock.MaxDrift = 2.0,       // the fastest drift to look for, in seconds an hour
+  tolerance: clock.Tolerance = 500ms,    // how far a pair's timing may be from the corrected clock
+  min_pairs: clock.MinPairs = 3,         // the independent pairs that a clock correction needs
+  min_angle: trajectory.Degrees = 10.0,  // the least angle between the cameras' planes, in degrees
 }
 
 Options is cli.Cli { first as "FIRST", second as "SECOND" }
@@ -25,7 +33,21 @@ fn read_station(file: cli.File) -> Station {
 fn run(options: Options) {
   first = read_station(options.first)
   second = read_station(options.second)
-  io.with_stdout(print => print(report.text(first, second))) catch e {
+  cameras = trajectory.Cameras {
+    first: first.place,
+    second: second.place,
+    min_angle: options.min_angle,
+  }
+
+  limits = clock.Limits {
+    max_offset: options.max_offset,
+    max_drift: options.max_drift,
+    tolerance: options.tolerance,
+    min_pairs: options.min_pairs,
+  }
+
+  found = pairing.pair(cameras, first.streaks, second.streaks, limits)
+  io.with_stdout(print => print(report.text(first, second, found, limits))) catch e {
     fail Failure { exit_code: 3, message: "the report is incomplete: {e.text()}" }
   }
 }

@@ -1,9 +1,39 @@
 // These tests run the real main on a simulated machine.
+import time
 import server/scenarios { CommandResult, run_command, start_command, write_file }
+import ./earth
+import ./sky { Flight, dusk }
+import ./streak { Streak }
 
 fn cloudy_night(name: Str, longitude: Str) -> Text {
   "# station: {name}\n# latitude: -34.2\n# longitude: {longitude}\n# elevation_m: 50\n"
     + "streak,time,ra,dec\n"
+}
+
+fn rows_of(streak: Streak) -> Text {
+  rows = streak.samples.map(sample => {
+    direction = earth.sky_direction_of(sample.direction, sample.time)
+    "{streak.name},{time.Timestamp.of(sample.time)},{direction.ra},{direction.dec}\n"
+  })
+
+  rows.join("")
+}
+
+// Writes a meteor an hour, with these errors on the eastern clock.
+fn write_meteors(errors: [Duration]) {
+  var west = cloudy_night("West", "141"), east = cloudy_night("East", "142")
+  for i, error in errors {
+    flight = Flight { start: dusk + 1h * i }
+    west.add(rows_of(flight.seen(sky.west, name: "W{i}")))
+    east.add(rows_of(flight.seen(sky.east, error, "E{i}")))
+  }
+
+  write_file("west", west)
+  write_file("east", east)
+}
+
+fn prints(arguments: Str, part: Str) -> Bool {
+  run_command("west east {arguments}".trim()).stdout.contains(part)
 }
 
 fn with_tool(scene: fn()) {
@@ -22,8 +52,62 @@ test "a cloudy night is not an error" with scenarios {
           West at 34.200°S 141.000°E: 0 streaks
           East at 34.200°S 142.000°E: 0 streaks
 
+        Clock: not corrected, so both are taken as they are
+          Independent pairs that agree: 0. A correction needs 3.
+          If the clocks may be over 600s apart, raise --max-offset.
+
+        Shared meteors: 0
+
         """,
     }
+  })
+}
+
+test "the report gives the correction and each meteor's path" with scenarios {
+  with_tool(() => {
+    write_meteors([-42s, -43s, -44s])
+    report = run_command("west east").stdout
+    expect report.contains("""
+      Clock: East is corrected to match West
+        42.00 s behind at 2026-12-14T12:00:00.000Z
+        44.00 s behind at 2026-12-14T14:00:00.000Z
+        Drift: -1.00 s an hour
+        Independent pairs that agree: 3. On the next best gap: 0.
+
+      Shared meteors: 3
+        W0 + E0 at 2026-12-14T12:00:00.000Z
+          from 105.0 km over 34.000°S 141.500°E to 80.0 km over 34.250°S 141.450°E
+          35.0 km/s for 1.08 s, radiant RA
+      """)
+  })
+}
+
+test "a clock that was reset is reported as unclear" with scenarios {
+  with_tool(() => {
+    write_meteors([42s, 42s, 42s, 0s, 0s, 0s])
+    expect prints("", "agree: 3. On the next best gap: 3.\n  Neither stands out")
+    expect prints("", "Shared meteors: 3\n  W3 + E3")
+  })
+}
+
+test "each option takes effect" with scenarios {
+  with_tool(() => {
+    write_meteors([42s, 43s, 44s])
+    expect prints("", "Shared meteors: 3")
+    for option in ["--min-pairs 4", "--max-offset 43s", "--max-drift 0", "--min-angle 75"] {
+      expect prints(option, "Shared meteors: 0")
+    }
+
+    expect prints("--max-drift 0 --tolerance 2s", "Shared meteors: 3")
+  })
+}
+
+test "an option that's out of range is refused" with scenarios {
+  option =
+    each("--min-pairs 1", "--max-offset 25h", "--max-drift 61", "--min-angle 0", "--tolerance 0s")
+  with_tool(() => {
+    refusal = run_command("west east {option}")
+    expect refusal.exit_code == 2 and refusal.stderr.contains("must be")
   })
 }
 

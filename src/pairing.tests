@@ -1,7 +1,7 @@
-import ./sky { Flight, cameras, dusk, east, place, west }
+import ./sky { Flight, cameras, dusk, east, place, usual, west }
 
 fn pairing_of(firsts: [Streak], seconds: [Streak]) -> Pairing {
-  pair(cameras, firsts, seconds, Limits {})
+  pair(cameras, firsts, seconds, usual)
 }
 
 fn pairs_of(firsts: [Streak], seconds: [Streak]) -> List<(Int, Int)> {
@@ -34,7 +34,7 @@ test "an error beyond the largest offset isn't looked for" {
   firsts = flights.map(flight => flight.seen(west))
   seconds = flights.map(flight => flight.seen(east, 20m))
   expect pairing_of(firsts, seconds).clock == :too_few(0)
-  expect pair(cameras, firsts, seconds, Limits { max_offset: 21m }).meteors.size == 3
+  expect pair(cameras, firsts, seconds, Limits { ..usual, max_offset: 21m }).meteors.size == 3
 }
 
 test "a gap that recurs without geometry to back it corrects nothing and pairs nothing" {

@@ -1,9 +1,19 @@
 // Writes what was found, for a person to read.
 import printf
+import ./clock { Estimate, Fit, Limits }
 import ./earth { Place }
+import ./pairing { Meteor, Pairing }
 import ./station { Station }
 
-pub fn text(first: Station, second: Station) -> Text { stations_section(first, second) }
+pub fn text(first: Station, second: Station, found: Pairing, limits: Limits) -> Text {
+  sections = [
+    stations_section(first, second),
+    clock_section(first, second, found.clock, limits),
+    meteors_section(first, second, found.meteors),
+  ]
+
+  sections.join("\n")
+}
 
 fn stations_section(first: Station, second: Station) -> Text {
   apart = (first.place.position() - second.place.position()).length()
@@ -14,6 +24,57 @@ fn station_line(station: Station) -> Text {
   count = station.streaks.size.with_noun("streak", "streaks")
   "  {safe(station.name)} at {place_text(station.place)}: {count}\n"
 }
+
+fn clock_section(first: Station, second: Station, estimate: Estimate, limits: Limits) -> Text {
+  match estimate {
+    :corrected(fit, rival) =>
+      "Clock: {safe(second.name)} is corrected to match {safe(first.name)}\n"
+        + correction_lines(fit)
+        + "  Independent pairs that agree: {fit.support.size}. On the next best gap: {rival}.\n"
+    :too_few(pairs) => "Clock: not corrected, so both are taken as they are\n"
+      + "  Independent pairs that agree: {pairs}. A correction needs {limits.min_pairs}.\n"
+      + "  If the clocks may be over {limits.max_offset} apart, raise --max-offset.\n"
+    :unclear(pairs, rival) => "Clock: not corrected, so both are taken as they are\n"
+      + "  Independent pairs that agree: {pairs}. On the next best gap: {rival}.\n"
+      + "  Neither stands out, so they may be chance, or a clock may have been reset.\n"
+  }
+}
+
+// Gives the error at the first and last pairs, since it's only measured between them.
+fn correction_lines(fit: Fit) -> Text {
+  from = fit.support[0].time
+  to = fit.support[fit.support.size - 1].time
+  "  {error_text(fit.line.at(from))} at {from}\n"
+    + "  {error_text(fit.line.at(to))} at {to}\n"
+    + "  Drift: {signed(fit.line.drift * 3600.0, 2)} s an hour\n"
+}
+
+fn error_text(error: Duration) -> Text {
+  "{seconds_text(error.abs())} {if error < 0s { "behind" } else { "ahead" }}"
+}
+
+fn meteors_section(first: Station, second: Station, meteors: [Meteor]) -> Text {
+  var section = "Shared meteors: {meteors.size}\n"
+  for meteor in meteors {
+    path = meteor.path
+    names = "{safe(first.streaks[meteor.first].name)} + {safe(second.streaks[meteor.second].name)}"
+    section.add("  {names} at {path.start}\n")
+    section.add("    from {point_text(path.begin)} to {point_text(path.end)}\n")
+    section.add("    {path.speed_km_s.to_fixed(1)} km/s for {seconds_text(path.duration)}, ")
+    section.add("radiant RA {path.radiant.ra.to_fixed(1)}° Dec {signed(path.radiant.dec, 1)}°, ")
+    section.add("planes cross at {path.plane_angle.to_fixed(0)}°\n")
+  }
+
+  section
+}
+
+fn seconds_text(duration: Duration) -> Text { "{duration.float_seconds().to_fixed(2)} s" }
+
+fn signed(number: F64, places: Int) -> Text {
+  "{if number.round_to(places) < 0.0 { "-" } else { "+" }}{number.abs().to_fixed(places)}"
+}
+
+fn point_text(point: Place) -> Text { "{point.height_km.to_fixed(1)} km over {place_text(point)}" }
 
 fn place_text(place: Place) -> Text {
   north = if place.latitude < 0.0 { "S" } else { "N" }

@@ -1,4 +1,5 @@
 // A made-up sky for the tests: flights with known paths, and the streaks that cameras see of them.
+import ./clock { Limits }
 import ./earth { Place, turned_east }
 import ./streak { Sample, Streak }
 import ./trajectory { Cameras }
@@ -14,6 +15,7 @@ pub fn place(latitude: F64, longitude: F64, height_km: F64) -> Place {
 pub const west = place(-34.2, 141.0, 0.05)
 pub const east = place(-34.2, 142.0, 0.05)
 pub const cameras = Cameras { first: west, second: east, min_angle: 10.0 }
+pub const usual = Limits { max_offset: 10m, max_drift: 2.0, tolerance: 500ms, min_pairs: 3 }
 
 // By default, a meteor that flies south between the cameras.
 pub data Flight {

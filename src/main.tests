@@ -58,6 +58,10 @@ test "a cloudy night is not an error" with scenarios {
 
         Shared meteors: 0
 
+        Unpaired at West, by its own clock: 0
+
+        Unpaired at East, by its own clock: 0
+
         """,
     }
   })
@@ -79,6 +83,21 @@ test "the report gives the correction and each meteor's path" with scenarios {
           from 105.0 km over 34.000°S 141.500°E to 80.0 km over 34.250°S 141.450°E
           35.0 km/s for 1.08 s, radiant RA
       """)
+  })
+}
+
+test "each station's unpaired streaks are listed with their reasons" with scenarios {
+  with_tool(() => {
+    write_meteors([42s, 0s])
+    expect run_command("west east").stdout.ends_with("""
+      Unpaired at West, by its own clock: 1
+        W0  2026-12-14T12:00:00.000Z  clock unknown: would fit E0 if the second clock were 42.00 s ahead
+
+      Unpaired at East, by its own clock: 1
+        E0  2026-12-14T12:00:42.000Z  clock unknown: would fit W0 if the second clock were 42.00 s ahead
+
+      """)
+    expect prints("--min-angle 75", "too shallow: its plane crosses E1's at only 70.4°")
   })
 }
 
@@ -127,8 +146,12 @@ test "a bad file exits with 1, and a missing one or a bad command line with 2" w
 
 test "a name can't control the terminal" with scenarios {
   with_tool(() => {
-    write_file("sly", cloudy_night("\u{1b}[2J", "142"))
-    expect run_command("west sly").stdout.contains("  \u{fffd}[2J at")
+    sly = "\u{1b}[2J"
+    rows = rows_of(Flight {}.seen(sky.east, name: sly))
+    write_file("east", cloudy_night(sly, "142") + rows)
+    write_file("west", cloudy_night("West", "141") + rows_of(Flight {}.seen(sky.west)))
+    option = each("", "--min-angle 75")
+    expect prints(option, "  \u{fffd}[2J at") and not prints(option, "\u{1b}")
   })
 }
 

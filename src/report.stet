@@ -1,15 +1,20 @@
 // Writes what was found, for a person to read.
 import printf
+import unicode
 import ./clock { Estimate, Fit, Limits }
 import ./earth { Place }
 import ./pairing { Meteor, Pairing }
 import ./station { Station }
+import ./trajectory { Rejection }
+import ./unpaired { Reason, Unpaired }
 
 pub fn text(first: Station, second: Station, found: Pairing, limits: Limits) -> Text {
   sections = [
     stations_section(first, second),
     clock_section(first, second, found.clock, limits),
     meteors_section(first, second, found.meteors),
+    unpaired_section(first, second, unpaired.list(:first, first, found, limits.tolerance)),
+    unpaired_section(second, first, unpaired.list(:second, second, found, limits.tolerance)),
   ]
 
   sections.join("\n")
@@ -66,6 +71,47 @@ fn meteors_section(first: Station, second: Station, meteors: [Meteor]) -> Text {
   }
 
   section
+}
+
+fn unpaired_section(own: Station, other: Station, entries: [Unpaired]) -> Text {
+  var rows = List<List<Text>>()
+  for entry in entries {
+    streak = own.streaks[entry.streak]
+    rows.push(["  {streak.name}", "{streak.start()}", reason_text(entry.reason, other)])
+  }
+
+  "Unpaired at {safe(own.name)}, by its own clock: {entries.size}\n{unicode.format_table(rows, [])}"
+}
+
+fn reason_text(reason: Reason, other: Station) -> Text {
+  match reason {
+    :partner_taken(partner) => "duplicate: {other.streaks[partner].name} fits another streak better"
+    :below_horizon => "below the horizon: check the station's position and clock"
+    :aircraft => "aircraft or satellite: slow or long-lasting"
+    :insect => "insect: crooked, or too fast for a meteor"
+    :too_short => "too short to measure"
+    :rejected(partner, why) => rejection_text(why, other.streaks[partner].name)
+    :mistimed(partner, miss) =>
+      "mistimed: would fit {other.streaks[partner].name}, but is {seconds_text(miss)} out"
+    :clock_unknown(partner, gap) => "clock unknown: would fit {other.streaks[partner].name} if the second clock were {error_text(gap)}"
+    :alone => "one camera only: {other.name} recorded nothing then"
+  }
+}
+
+fn rejection_text(why: Rejection, partner: Str) -> Text {
+  chance = "coincidence with {partner}"
+  match why {
+    :no_plane => "can't be checked: {partner} is too short or crooked"
+    :shallow(degrees) => "too shallow: its plane crosses {partner}'s at only {degrees.to_fixed(1)}°"
+    :head_on => "too shallow: with {partner}, the path is seen almost head-on"
+    :never_meet => "{chance}: the sight lines don't meet"
+    :opposite_ways => "{chance}: they run in opposite directions"
+    :different_stretches => "{chance}: they cover different stretches of the path"
+    :different_speeds => "{chance}: their speeds disagree"
+    :height(km) => "{chance}: they meet at a height of {km.to_fixed(1)} km"
+    :speed(km_s) => "{chance}: they give a speed of {km_s.to_fixed(1)} km/s"
+    :climbing => "{chance}: the path would climb"
+  }
 }
 
 fn seconds_text(duration: Duration) -> Text { "{duration.float_seconds().to_fixed(2)} s" }

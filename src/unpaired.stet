@@ -1,0 +1,131 @@
+// Gives a likely reason for each streak that's in no meteor. Nothing here affects the pairing.
+import ./earth
+import ./pairing { Pairing }
+import ./station { Station }
+import ./streak { Streak }
+import ./trajectory { Rejection, Verdict }
+
+pub type Side = first | second
+
+// A partner is a position among the other station's streaks.
+pub type Reason =
+  | partner_taken(partner: Int)
+  | below_horizon
+  | aircraft
+  | insect
+  | too_short
+  | rejected(partner: Int, why: Rejection)
+  | mistimed(partner: Int, miss: Duration)
+  | clock_unknown(partner: Int, gap: Duration)
+  | alone
+
+pub data Unpaired { streak: Int, reason: Reason }
+
+// No meteor crosses the sky faster: it's 80 km/s, seen from 60 km.
+const max_meteor_degrees_per_second = 77.0
+
+// Something that could explain a streak. Of several, the one with the lowest rank is given.
+data Clue { rank: Int, reason: Reason }
+
+// Returns this side's item, and then the other's.
+fn Side.own_first(self, first: Int, second: Int) -> (Int, Int) {
+  match self {
+    :first => (first, second)
+    :second => (second, first)
+  }
+}
+
+pub fn list(side: Side, station: Station, found: Pairing, tolerance: Duration) -> List<Unpaired> {
+  // Each streak is listed once if it's in no meteor, and otherwise not at all.
+  claim every i in 0..station.streaks.size {
+    result.count(each => each.streak == i) == if is_paired(side, i, found) { 0 } else { 1 }
+  }
+
+  clues = clues_by_streak(side, found, tolerance)
+  var unpaired = List<Unpaired>()
+  for i, streak in station.streaks {
+    invariant every k in 0..station.streaks.size {
+      unpaired.count(each => each.streak == k)
+        == if k < i and not is_paired(side, k, found) { 1 } else { 0 }
+    }
+
+    if is_paired(side, i, found) { continue }
+    clock_error = if side == :second { found.clock.error_at(streak.start()) } else { 0s }
+    up = earth.turned_east(station.place.up(), -earth.turn_in(clock_error))
+    unpaired.push(Unpaired { streak: i, reason: likeliest(appearance(streak, up), clues.get(i)) })
+  }
+
+  unpaired
+}
+
+fn is_paired(side: Side, streak: Int, found: Pairing) -> Bool {
+  claim result == any meteor in found.meteors {
+    streak == if side == :first { meteor.first } else { meteor.second }
+  }
+
+  found.meteors.any(meteor => side.own_first(meteor.first, meteor.second).0 == streak)
+}
+
+// A streak that passed every test is a meteor however it looks. Otherwise its own looks say more
+// than whatever the other camera happened to see.
+fn likeliest(looks: Reason?, clue: Clue?) -> Reason {
+  if clue?.reason is some(:partner_taken(partner)) { return :partner_taken(partner) }
+  looks else clue?.reason else :alone
+}
+
+// Returns none for a streak that looks like a meteor.
+fn appearance(streak: Streak, up: earth.Vector) -> Reason? {
+  if streak.samples.all(sample => earth.is_below_horizon(sample.direction, up)) {
+    return :below_horizon
+  }
+
+  duration = streak.duration()
+  pace = if duration > 0s { streak.arc_degrees() / duration.float_seconds() } else { 0.0 }
+  if duration >= 10s or (duration >= 3s and pace < 2.0) { return :aircraft }
+  match streak.shape {
+    :too_short => :too_short
+    :crooked => :insect
+    :straight(_) => if pace > max_meteor_degrees_per_second { :insect } else { none }
+  }
+}
+
+fn clues_by_streak(side: Side, found: Pairing, tolerance: Duration) -> Map<Int, Clue> {
+  var clues = Map<Int, Clue>()
+  for candidate in found.candidates {
+    (own, partner) = side.own_first(candidate.first, candidate.second)
+    keep_best(edit clues, own, clue_from(candidate.verdict, partner, found, tolerance))
+  }
+
+  if found.clock is not :corrected(..) {
+    for vote in found.votes.sorted_by(each => each.gap.abs()) {
+      (own, partner) = side.own_first(vote.first, vote.second)
+      keep_best(edit clues, own, Clue { rank: 3, reason: :clock_unknown(partner, vote.gap) })
+    }
+  }
+
+  clues
+}
+
+// The nearer a candidate came to being a meteor, the lower its rank.
+fn clue_from(verdict: Verdict, partner: Int, found: Pairing, tolerance: Duration) -> Clue {
+  match verdict {
+    :meteor(path) => {
+      miss = pairing.timing_miss(path, found.clock)
+      if miss <= tolerance { return Clue { rank: 0, reason: :partner_taken(partner) } }
+      Clue { rank: 1, reason: :mistimed(partner, miss) }
+    }
+    :rejected(why) => Clue { rank: rank_of(why), reason: :rejected(partner, why) }
+  }
+}
+
+// A chance pair often looks head-on, but seldom has the same plane.
+table rank_of(why: Rejection) -> Int {
+  :shallow(_) => 2
+  :head_on    => 4
+  else        => 5
+}
+
+fn keep_best(edit clues: Map<Int, Clue>, streak: Int, clue: Clue) {
+  edit best = clues.get_or_insert(streak, clue)
+  if clue.rank < best.rank { best = clue }
+}

@@ -1,5 +1,6 @@
 // Writes what was found, for a person to read.
 import printf
+import time
 import unicode
 import ./clock { Estimate, Fit, Limits }
 import ./earth { Place }
@@ -49,8 +50,8 @@ fn clock_section(first: Station, second: Station, estimate: Estimate, limits: Li
 fn correction_lines(fit: Fit) -> Text {
   from = fit.support[0].time
   to = fit.support[fit.support.size - 1].time
-  "  {error_text(fit.line.at(from))} at {from}\n"
-    + "  {error_text(fit.line.at(to))} at {to}\n"
+  "  {error_text(fit.line.at(from))} at {time.format_ms(from)}\n"
+    + "  {error_text(fit.line.at(to))} at {time.format_ms(to)}\n"
     + "  Drift: {signed(fit.line.drift * 3600.0, 2)} s an hour\n"
 }
 
@@ -63,7 +64,7 @@ fn meteors_section(first: Station, second: Station, meteors: [Meteor]) -> Text {
   for meteor in meteors {
     path = meteor.path
     names = "{safe(first.streaks[meteor.first].name)} + {safe(second.streaks[meteor.second].name)}"
-    section.add("  {names} at {path.start}\n")
+    section.add("  {names} at {time.format_ms(path.start)}\n")
     section.add("    from {point_text(path.begin)} to {point_text(path.end)}\n")
     section.add("    {path.speed_km_s.to_fixed(1)} km/s for {seconds_text(path.duration)}, ")
     section.add("radiant RA {path.radiant.ra.to_fixed(1)}° Dec {signed(path.radiant.dec, 1)}°, ")
@@ -77,7 +78,7 @@ fn unpaired_section(own: Station, other: Station, entries: [Unpaired]) -> Text {
   var rows = List<List<Text>>()
   for entry in entries {
     streak = own.streaks[entry.streak]
-    rows.push(["  {streak.name}", "{streak.start()}", reason_text(entry.reason, other)])
+    rows.push(["  {streak.name}", time.format_ms(streak.start()), reason_text(entry.reason, other)])
   }
 
   "Unpaired at {safe(own.name)}, by its own clock: {entries.size}\n{unicode.format_table(rows, [])}"

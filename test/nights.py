@@ -1,0 +1,69 @@
+#!/usr/bin/env python3
+"""Runs the built program on simulated nights, and compares its report with the truth."""
+import math
+import os
+import re
+import subprocess
+import sys
+
+sys.dont_write_bytecode = True
+from simulator import night, position
+
+METEOR = re.compile(r"  (\w+) \+ (\w+) at \S+\.\d{3}Z\n    from (\S+) km over (\S+)°S (\S+)°E.*\n    (\S+) km/s")
+
+
+def run():
+    command = [os.environ["PROGRAM"], "mildura.csv", "renmark.csv"]
+    return subprocess.run(command, check=True, capture_output=True, encoding="utf-8").stdout
+
+
+def check_night(seed, offset, drift, most_false=0, **counts):
+    firsts, seconds = night(".", seed, offset=offset, drift=drift, **counts)
+    report = run()
+    errors = re.findall(r"  (\S+) s (ahead|behind) at \S+T(\d\d):(\d\d)", report)
+    assert len(errors) == 2, report[:600]
+    for size, way, hour, minute in errors:
+        truth = offset + drift * (int(hour) - 11 + int(minute) / 60)
+        assert abs(float(size) * (1 if way == "ahead" else -1) - truth) < 0.1, (seed, errors)
+
+    # Every streak appears once.
+    meteors = METEOR.findall(report)
+    reasons = re.findall(r"^  (\w+) +\S+Z  (.*)", report, re.M)
+    listed = [name for meteor in meteors for name in meteor[:2]] + [name for name, _ in reasons]
+    assert sorted(listed) == sorted([*firsts, *seconds]), seed
+
+    true = [meteor for meteor in meteors if firsts[meteor[0]] is seconds[meteor[1]]]
+    assert len(meteors) - len(true) <= most_false, (seed, len(meteors), len(true))
+    for name, _, height, south, east, speed in true:
+        event = firsts[name]
+        # Both cameras may have missed the first 6.4 km.
+        assert math.dist(position(-float(south), float(east), float(height)), event.begin) < 8, name
+        assert abs(float(speed) / event.speed - 1) < 0.12, (seed, name, speed, event.speed)
+
+    # Nearly all the shared meteors are found, or else are said to be unfit to measure.
+    shared = set(firsts.values()) & set(seconds.values())
+    lost = [(name, why) for name, why in reasons if firsts.get(name) in shared
+            and not why.startswith(("too shallow", "too short", "can't be checked"))]
+    assert len(lost) <= 0.02 * len(shared) and len(true) >= 0.6 * len(shared), (seed, lost)
+
+    for kind in ["aircraft", "insect"]:
+        given = [why for name, why in reasons if (firsts.get(name) or seconds[name]).kind == kind]
+        assert sum(why.startswith(kind) for why in given) >= 0.9 * len(given), (seed, given)
+    print(f"night {seed}: {len(true)} of {len(shared)} found, {len(lost)} lost,",
+          f"{len(meteors) - len(true)} false")
+
+
+def check_nothing_shared(seed, lone):
+    night(".", seed, shared=0, lone=lone, clutter=0, shower_share=0.8)
+    report = run()
+    assert "Clock: not corrected" in report, (seed, report[:600])
+
+
+for seed, (offset, drift) in enumerate([(0, 0), (41.5, 0.6), (-540, -1.8), (3, 1.9)]):
+    check_night(seed, offset, drift, shared=60, lone=60, clutter=40)
+for seed, lone in enumerate([30, 100, 300, 1000]):
+    check_nothing_shared(seed, lone)
+
+# A shower's peak, with some 3,000 streaks at each station. Two of its meteors sometimes fly side
+# by side at one moment, each seen by one camera, and no geometry can tell those from one meteor.
+check_night(9, 130, -0.7, most_false=5, shared=1500, lone=1000, clutter=500, shower_share=0.8)

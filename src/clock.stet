@@ -82,7 +82,7 @@ pub fn estimate(votes: [Vote], limits: Limits) -> Estimate {
   // shows how many. It also catches a clock that was reset partway through the night.
   others = votes.filter(vote => not vote.agrees_with(best.line, limits.tolerance))
   rival = best_fit(others, limits).support.size
-  if pairs < 2 * rival { :unclear(pairs, rival) } else { :corrected(best, rival) }
+  if pairs <= 2 * rival { :unclear(pairs, rival) } else { :corrected(best, rival) }
 }
 
 fn best_fit(votes: [Vote], limits: Limits) -> Fit {

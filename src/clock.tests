@@ -71,7 +71,8 @@ test "a clock that was reset gets no correction, unless one part far outweighs t
   before = List.filled_by(6, i => (10m * i, 42s))
   after = List.filled_by(4, i => (5h + 10m * i, 0s))
   expect estimate_of(before + after) == :unclear(6, 4)
-  expect estimate_of(before + after[..3]) is :corrected(_, 3)
+  expect estimate_of(before + after[..3]) == :unclear(6, 3)
+  expect estimate_of(before[..5] + after[..2]) is :corrected(_, 2)
 }
 
 test "votes that are thousands of years apart don't stall the search" {

@@ -17,7 +17,7 @@ data Options {
   max_offset: clock.MaxOffset = 10m,     // the largest clock error to look for
   max_drift: clock.MaxDrift = 2.0,       // the fastest drift to look for, in seconds an hour
   tolerance: clock.Tolerance = 500ms,    // how far a pair's timing may be from the corrected clock
-  min_pairs: clock.MinPairs = 3,         // the independent pairs that a clock correction needs
+  min_pairs: clock.MinPairs = 4,         // the independent pairs that a clock correction needs
   min_angle: trajectory.Degrees = 10.0,  // the least angle between the cameras' planes, in degrees
 }
 

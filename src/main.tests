@@ -53,7 +53,7 @@ test "a cloudy night is not an error" with scenarios {
           East at 34.200°S 142.000°E: 0 streaks
 
         Clock: not corrected, so both are taken as they are
-          Independent pairs that agree: 0. A correction needs 3.
+          Independent pairs that agree: 0. A correction needs 4.
           If the clocks may be over 600s apart, raise --max-offset.
 
         Shared meteors: 0
@@ -69,16 +69,16 @@ test "a cloudy night is not an error" with scenarios {
 
 test "the report gives the correction and each meteor's path" with scenarios {
   with_tool(() => {
-    write_meteors([-42s, -43s, -44s])
+    write_meteors([-42s, -43s, -44s, -45s])
     report = run_command("west east").stdout
     expect report.contains("""
       Clock: East is corrected to match West
         42.00 s behind at 2026-12-14T12:00:00.000Z
-        44.00 s behind at 2026-12-14T14:00:00.000Z
+        45.00 s behind at 2026-12-14T15:00:00.000Z
         Drift: -1.00 s an hour
-        Independent pairs that agree: 3. On the next best gap: 0.
+        Independent pairs that agree: 4. On the next best gap: 0.
 
-      Shared meteors: 3
+      Shared meteors: 4
         W0 + E0 at 2026-12-14T12:00:00.000Z
           from 105.0 km over 34.000°S 141.500°E to 80.0 km over 34.250°S 141.450°E
           35.0 km/s for 1.08 s, radiant RA
@@ -101,23 +101,26 @@ test "each station's unpaired streaks are listed with their reasons" with scenar
   })
 }
 
-test "a clock that was reset is reported as unclear" with scenarios {
+test "a clock that was reset is pointed out" with scenarios {
   with_tool(() => {
-    write_meteors([42s, 42s, 42s, 0s, 0s, 0s])
-    expect prints("", "agree: 3. On the next best gap: 3.\n  Neither stands out")
-    expect prints("", "Shared meteors: 3\n  W3 + E3")
+    write_meteors([42s, 42s, 42s, 42s, 0s, 0s, 0s, 0s])
+    expect prints("", "agree: 4. On the next best gap: 4.\n  Neither stands out")
+    expect prints("", "Shared meteors: 4\n  W4 + E4")
+
+    write_meteors(List.filled_by(13, i => if i < 9 { 42s } else { 0s }))
+    expect prints("", "agree: 9. On the next best gap: 4.\n  If a clock was reset")
   })
 }
 
 test "each option takes effect" with scenarios {
   with_tool(() => {
-    write_meteors([42s, 43s, 44s])
-    expect prints("", "Shared meteors: 3")
-    for option in ["--min-pairs 4", "--max-offset 43s", "--max-drift 0", "--min-angle 75"] {
+    write_meteors([42s, 43s, 44s, 45s])
+    expect prints("", "Shared meteors: 4")
+    for option in ["--min-pairs 5", "--max-offset 43s", "--max-drift 0", "--min-angle 75"] {
       expect prints(option, "Shared meteors: 0")
     }
 
-    expect prints("--max-drift 0 --tolerance 2s", "Shared meteors: 3")
+    expect prints("--max-drift 0 --tolerance 2s", "Shared meteors: 4")
   })
 }
 

@@ -17,6 +17,10 @@ pub data Pairing {
   meteors: List<Meteor>,
 }
 
+// A wrong correction invents meteors, so a vote needs closer speeds than a pair does. Few true
+// pairs are lost by it, and half of the chance ones.
+const max_vote_speed_mismatch = 0.1
+
 pub spec fn share_no_streak(meteors: [Meteor]) -> Bool {
   every j in 0..meteors.size {
     every i in 0..j {
@@ -70,7 +74,8 @@ fn gather_votes(
   for i, first in firsts {
     for j, second in seconds {
       if not are_together(first, second, 0s, max_offset) { continue }
-      if solve(cameras, first, second) is :meteor(path) and path.gap.abs() <= max_offset {
+      :meteor(path) = solve(cameras, first, second) else continue
+      if path.gap.abs() <= max_offset and path.speed_mismatch <= max_vote_speed_mismatch {
         votes.push(Vote { first: i, second: j, time: path.start, gap: path.gap })
       }
     }

@@ -48,6 +48,16 @@ test "a gap that recurs without geometry to back it corrects nothing and pairs n
   expect found.clock == :too_few(0) and found.meteors.is_empty()
 }
 
+test "speeds that only roughly agree make a pair, but don't vote on the clock" {
+  flights = hourly(4)
+  found = pairing_of(
+    flights.map(flight => flight.seen(west)),
+    flights.map(flight => Flight { ..flight, speed_km_s: 41.0 }.seen(east)),
+  )
+
+  expect found.clock == :too_few(0) and found.meteors.size == 4
+}
+
 test "of two streaks that would fit, the closer gets the meteor" {
   flight = Flight {}
   worse = each(flight.seen(east, -300ms), Flight { speed_km_s: 38.0 }.seen(east))

@@ -31,18 +31,24 @@ fn station_line(station: Station) -> Text {
   "  {safe(station.name)} at {place_text(station.place)}: {count}\n"
 }
 
+const reset_advice =
+  "  If a clock was reset in the night, run the parts before and after separately.\n"
+
 fn clock_section(first: Station, second: Station, estimate: Estimate, limits: Limits) -> Text {
   match estimate {
-    :corrected(fit, rival) =>
-      "Clock: {safe(second.name)} is corrected to match {safe(first.name)}\n"
-        + correction_lines(fit)
-        + "  Independent pairs that agree: {fit.support.size}. On the next best gap: {rival}.\n"
+    :corrected(
+      fit, rival,
+    ) => "Clock: {safe(second.name)} is corrected to match {safe(first.name)}\n"
+      + correction_lines(fit)
+      + "  Independent pairs that agree: {fit.support.size}. On the next best gap: {rival}.\n"
+      + if rival >= limits.min_pairs { reset_advice } else { "" }
     :too_few(pairs) => "Clock: not corrected, so both are taken as they are\n"
       + "  Independent pairs that agree: {pairs}. A correction needs {limits.min_pairs}.\n"
       + "  If the clocks may be over {limits.max_offset} apart, raise --max-offset.\n"
     :unclear(pairs, rival) => "Clock: not corrected, so both are taken as they are\n"
       + "  Independent pairs that agree: {pairs}. On the next best gap: {rival}.\n"
-      + "  Neither stands out, so they may be chance, or a clock may have been reset.\n"
+      + "  Neither stands out, so they may be chance.\n"
+      + reset_advice
   }
 }
 

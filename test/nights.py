@@ -63,6 +63,8 @@ for seed, (offset, drift) in enumerate([(0, 0), (41.5, 0.6), (-540, -1.8), (3, 1
     check_night(seed, offset, drift, shared=60, lone=60, clutter=40)
 for seed, lone in enumerate([30, 100, 300, 1000]):
     check_nothing_shared(seed, lone)
+for seed in range(200):  # On a few of these nights, three chance pairs line up.
+    check_nothing_shared(seed, 100)
 
 # A shower's peak, with some 3,000 streaks at each station. Two of its meteors sometimes fly side
 # by side at one moment, each seen by one camera, and no geometry can tell those from one meteor.

@@ -19,3 +19,26 @@
 3. No path is reported when the view is too shallow to trust.
 4. A clock is never corrected on fewer than the minimum number of independent pairs.
 5. No streak goes missing: each is in a meteor, or is listed once with a reason.
+
+## Other rules that a user would notice
+- A meteor's time goes by the first clock. An unpaired streak's goes by its own, as in its file.
+- A path runs from the first point that either camera saw to the last.
+- The correction is one straight line, and is extended past the first and last pairs. If a clock was
+  reset in the night, at most one part of the night is paired. The report says to split the night
+  if the other part has at least the minimum number of pairs.
+- A meteor that both cameras recorded in two pieces is listed as two meteors.
+- One mistake in a file stops the run. Two rows of one streak with the same time are a mistake, and
+  so is an elevation outside -500 to 9,000 m.
+- A streak is crooked, and can't be paired, if it strays from its plane by more than 0.1° plus 0.5%
+  of its length (root mean square), or steps back by more than 0.5°.
+- An unpaired streak gets the first of these reasons that applies:
+  1. duplicate: it passed every test, but its partner fits another streak better
+  2. below the horizon, by more than 3°
+  3. aircraft or satellite: it lasts 10 s, or lasts 3 s at under 2° a second
+  4. too short, or insect: it's crooked, or faster than 77° a second
+  5. mistimed: it overlaps a partner that fits the geometry, but is out by more than the tolerance
+  6. too shallow: the planes cross at too small an angle
+  7. clock unknown: there's no correction, and it would fit at some gap, of which the smallest is given
+  8. too shallow: the path is seen head-on
+  9. a coincidence, with the test that it failed, or a partner that can't be checked
+  10. one camera only

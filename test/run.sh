@@ -18,9 +18,15 @@ expect_text() {
   grep -qF -- "$2" "$1" || { echo "expected '$2' in $1, but got: $(cat "$1")"; exit 1; }
 }
 
-printf '# station: A\n# latitude: -34\n# longitude: 142\n# elevation_m: 0\nstreak,time,ra,dec\n' > in
+# README.md shows the whole report on the examples.
+project=$(dirname "$0")/..
+cp "$project/examples/mildura.csv" in
+expect_exit 0 "$PROGRAM" in "$project/examples/renmark.csv"
+sed -n '/^Stations, /,/^```/p' "$project/README.md" | sed '$d' | diff - out
+
+# One camera can't triangulate with itself.
 expect_exit 0 "$PROGRAM" in in
-expect_text out '0 streaks'
+expect_text out 'Shared meteors: 0'
 
 expect_exit 2 "$PROGRAM" in missing
 expect_text err 'no such file or folder'

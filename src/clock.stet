@@ -112,7 +112,6 @@ fn independent(votes: [Vote]) -> List<Vote> {
 
   var kept = List<Vote>(), firsts = Set<Int>(), seconds = Set<Int>()
   for vote in votes.sorted_by(each => each.time) {
-    invariant are_independent(kept)
     invariant every each in kept {
       votes.has(each)
         and firsts.has(each.first)

@@ -16,6 +16,8 @@ pub type Trajectory {
   pub readonly begin: Place,
   pub readonly end: Place,
   pub readonly speed_km_s: F64,
+  // The unit vector that it flew along, and the point among the stars that it came from.
+  pub readonly heading: Vector,
   pub readonly radiant: SkyDirection,
   pub readonly plane_angle: F64,
   // How much later the second clock read than the first, as the meteor passed the same point.
@@ -26,6 +28,7 @@ pub type Trajectory {
   claim 60.0 <= @begin.height_km <= 160.0 and 15.0 <= @end.height_km <= 160.0
   claim 9.0 <= @speed_km_s <= 80.0
   claim @speed_mismatch <= 0.2
+  claim identical(@radiant, earth.sky_direction_of(@heading.scale(-1.0), @start))
 
 pub type Rejection =
   | no_plane
@@ -55,14 +58,41 @@ const max_climb = 0.087
 
 // A sight line that runs nearly along the path doesn't fix a point on it.
 const min_sight_degrees = 5.0
+const max_sight_cosine = min_sight_degrees.to_radians().cos()
 
 // Both cameras have to see this share of the shorter track, and time it alike.
 const min_overlap = 1.0 / 3.0
 pub const max_speed_mismatch = 0.2
 
+// No sight line is within 5 degrees of the heading, or of its opposite. The number is cos 5°.
+spec fn is_side_on(streak: Streak, heading: Vector, clock_turn: F64) -> Bool {
+  every sample in streak.samples {
+    -0.996195 <= sample.direction.dot(turned_east(heading, -clock_turn)) <= 0.996195
+  }
+}
+
+// Both streaks are straight, their planes are at least the least angle from parallel whichever way
+// their poles point, and neither camera looks along the heading.
+pub spec fn is_trusted_view(
+  cameras: Cameras,
+  first: Streak,
+  second: Streak,
+  heading: Vector,
+) -> Bool {
+  :straight(first_pole) = first.shape else return false
+  :straight(second_pole) = second.shape else return false
+  clock_turn = earth.turn_in(second.middle() - first.middle())
+  between_poles = degrees_between(first_pole, turned_east(second_pole, clock_turn))
+  between_poles >= cameras.min_angle
+    and 180.0 - between_poles >= cameras.min_angle
+    and is_side_on(first, heading, 0.0)
+    and is_side_on(second, heading, clock_turn)
+}
+
 // Supposes that the streaks were seen together, whatever the second clock says.
 pub fn solve(cameras: Cameras, first: Streak, second: Streak) -> Verdict {
   claim if result is :meteor(path) { path.plane_angle >= cameras.min_angle }
+  claim if result is :meteor(path) { is_trusted_view(cameras, first, second, path.heading) }
 
   crossing = cross_planes(cameras, first, second) catch rejection { return :rejected(rejection) }
   path = follow(crossing, first, second) catch rejection { return :rejected(rejection) }
@@ -79,6 +109,7 @@ data Crossing { line: Line, plane_angle: F64, first: Track, second: Track }
 
 fn cross_planes(cameras: Cameras, first: Streak, second: Streak) -> Crossing {
   claim if succeeds { result.plane_angle >= cameras.min_angle }
+  claim if succeeds { is_trusted_view(cameras, first, second, result.line.heading) }
 
   :straight(first_pole) = first.shape else fail Rejection.no_plane
   :straight(pole_by_own_clock) = second.shape else fail Rejection.no_plane
@@ -131,6 +162,8 @@ fn Track.seconds_at(self, km: F64) -> F64 {
 // Finds where each sight line comes closest to the line. It turns the line back by `clock_turn`,
 // which is cheaper than turning every sight line forward.
 fn track_of(streak: Streak, camera: Place, line: Line, clock_turn: F64) -> Track {
+  claim if succeeds { is_side_on(streak, line.heading, clock_turn) }
+
   heading = turned_east(line.heading, -clock_turn)
   offset = turned_east(line.point - camera.position(), -clock_turn)
   up = turned_east(camera.up(), -clock_turn)
@@ -141,7 +174,7 @@ fn track_of(streak: Streak, camera: Place, line: Line, clock_turn: F64) -> Track
     km = (cosine * sight.dot(offset) - heading.dot(offset)) / (1.0 - cosine * cosine)
     range_km = sight.dot(offset) + km * cosine
     if range_km <= 0.0 or earth.is_below_horizon(sight, up) { fail Rejection.never_meet }
-    if cosine.abs() > min_sight_degrees.to_radians().cos() { fail Rejection.head_on }
+    if not (cosine.abs() <= max_sight_cosine) { fail Rejection.head_on }
     fixes.push(Fix { km, seconds: (sample.time - streak.start()).float_seconds() })
   }
 
@@ -175,6 +208,7 @@ fn compare(first: Track, second: Track) -> Comparison {
 // Each test is written so that a NaN fails it.
 fn follow(crossing: Crossing, first: Streak, second: Streak) -> Trajectory {
   claim if succeeds { identical(result.plane_angle, crossing.plane_angle) }
+  claim if succeeds { identical(result.heading, crossing.line.heading) }
 
   Comparison { speed_mismatch, lag } = compare(crossing.first, crossing.second)
   if not (speed_mismatch <= max_speed_mismatch) { fail Rejection.different_speeds }
@@ -205,6 +239,7 @@ fn follow(crossing: Crossing, first: Streak, second: Streak) -> Trajectory {
     begin,
     end,
     speed_km_s,
+    heading: crossing.line.heading,
     radiant: earth.sky_direction_of(crossing.line.heading.scale(-1.0), start),
     plane_angle: crossing.plane_angle,
     gap: second.start() - second_start,

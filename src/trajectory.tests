@@ -32,22 +32,59 @@ test "when each camera sees a part, the path is the whole, and the gap is still 
   expect (path.gap - 7s).abs() < 1ms and (path.start - dusk).abs() < 1ms
 }
 
-test "any meteor is recovered, or else its view is shallow" (
+// The angle between two lines, whichever way they point.
+fn acute_degrees(a: Vector, b: Vector) -> F64 {
+  a.cross(b).length().atan2(a.dot(b).abs()).to_degrees()
+}
+
+// What README.md says of a flight at a meteor's height and speed. It's worked out from the true
+// path, and not from the streaks.
+fn true_rejection(flight: Flight) -> Rejection? {
+  heading = flight.end.position() - flight.begin.position()
+  views = [west, east].map(camera => {
+    (flight.begin.position() - camera.position(), flight.end.position() - camera.position())
+  })
+
+  if views.any(((from, to)) => degrees_between(from, to) < 1.0) { return :no_plane }
+  planes = acute_degrees(views[0].0.cross(heading), views[1].0.cross(heading))
+  if planes < 10.0 { return :shallow(planes) }
+  if views.flat_map(((from, to)) => [from, to]).any(sight => acute_degrees(sight, heading) < 5.0) {
+    return :head_on
+  }
+
+  rise_km = flight.end.height_km - flight.begin.height_km
+  if rise_km / heading.length() > 0.087 { :climbing } else { none }
+}
+
+test "any meteor is recovered, unless its true path is seen too shallowly or climbs" (
   north: i8,
   side: i8,
   turn: u8,
+  reach: u8,
+  drop: u8,
   fast: u8,
+  error: i8,
 ) {
   begin = place(-34.2 + F64(north) / 128.0, 141.5 + F64(side) / 128.0, 105.0)
   heading = (F64(turn) * 1.41).to_radians()
-  end = place(begin.latitude + 0.3 * heading.cos(), begin.longitude + 0.3 * heading.sin(), 85.0)
+  degrees = 0.3 - F64(reach) / 900.0
+  end = place(
+    begin.latitude + degrees * heading.cos(),
+    begin.longitude + degrees * heading.sin(),
+    80.0 + F64(drop) / 8.0,
+  )
+
   flight = Flight { begin, end, speed_km_s: 11.0 + F64(fast) * 0.24 }
-  match verdict_on(flight) {
-    :meteor(path) => {
+  match (
+    solve(cameras, flight.seen(west), flight.seen(east, 1m * Int(error))),
+    true_rejection(flight),
+  ) {
+    (:meteor(path), none) => {
       expect km_between(path.begin, begin) < 0.01 and km_between(path.end, end) < 0.01
       expect path.speed_km_s.is_near(flight.speed_km_s, 0.01)
     }
-    :rejected(why) => expect why is :shallow(_) | :head_on | :no_plane
+    (:rejected(:shallow(found)), some(:shallow(truth))) => expect found.is_near(truth, 1e-4)
+    (verdict, truth) => expect verdict is :rejected(why) and truth == why
   }
 }
 
@@ -56,12 +93,19 @@ test "a meteor that flies along the line between the stations is too shallow" {
   expect verdict_on(flight) is :rejected(:shallow(degrees)) and degrees < 1.0
 }
 
+test "a meteor that falls between the stations is too shallow, though the poles are opposite" {
+  flight = Flight { begin: place(-34.21, 141.5, 110.0), end: place(-34.21, 141.5, 80.0) }
+  expect verdict_on(flight) is :rejected(:shallow(degrees)) and degrees < 5.0
+}
+
 test "the least angle is the user's to choose" {
   flight = Flight {}
   angle = path_of(flight.seen(west), flight.seen(east)).plane_angle
   expect angle.is_near(71.0, 1.0)  // The path passes 64 km from the middle of a 92 km baseline.
   strict = Cameras { ..cameras, min_angle: 75.0 }
   expect solve(strict, flight.seen(west), flight.seen(east)) == :rejected(:shallow(angle))
+  just_enough = Cameras { ..cameras, min_angle: angle }
+  expect solve(just_enough, flight.seen(west), flight.seen(east)) is :meteor(_)
 }
 
 test "two cameras in one place fix no path" {
@@ -72,6 +116,24 @@ test "two cameras in one place fix no path" {
 test "a meteor that flies almost straight at a camera is too shallow" {
   flight = Flight { begin: place(-34.15, 141.0, 110.0), end: place(-34.15, 141.0, 60.0) }
   expect verdict_on(flight) == :rejected(:head_on)
+}
+
+// A dive that begins this many degrees from straight at the camera, and is then seen less head-on.
+fn dive_at(camera: Place, degrees: F64) -> Flight {
+  begin = Place { ..camera, height_km: 110.0 }
+  north = place(camera.latitude + 90.0, camera.longitude, 0.0).up()
+  heading = north.scale(degrees.to_radians().sin()) - camera.up().scale(degrees.to_radians().cos())
+  Flight { begin, end: place_of(begin.position() + heading.scale(40.0)) }
+}
+
+fn played_backward(flight: Flight) -> Flight { Flight { begin: flight.end, end: flight.begin } }
+
+test "neither camera may look within 5 degrees of along the path, from ahead or from behind" {
+  camera = each(west, east)
+  expect verdict_on(dive_at(camera, 4.95)) == :rejected(:head_on)
+  expect verdict_on(dive_at(camera, 5.05)) is :meteor(_)
+  expect verdict_on(played_backward(dive_at(camera, 4.95))) == :rejected(:head_on)
+  expect verdict_on(played_backward(dive_at(camera, 5.05))) == :rejected(:climbing)
 }
 
 test "aircraft and satellites are at the wrong height" {

@@ -46,3 +46,22 @@ test "a streak that bends, turns back or ends where it began is crooked" {
   expect through([(0.0, 0.0), (-2.0, 0.0), (6.0, 0.0)]).shape is :crooked
   expect through([(0.0, 0.0), (3.0, 0.0), (0.0, 0.0)]).shape is :crooked
 }
+
+// A streak of this many degrees, whose points are all `stray` degrees off the plane that fits best.
+fn bowed(length: F64, stray: F64) -> Streak {
+  through([(0.0, stray), (length / 3.0, -stray), (length * 2.0 / 3.0, -stray), (length, stray)])
+}
+
+test "a streak may stray from its plane by 0.1 degrees plus 0.5% of its length" {
+  (length, limit) = each((2.0, 0.11), (20.0, 0.2))
+  expect bowed(length, limit * 0.98).shape is :straight(_)
+  expect bowed(length, limit * 1.02).shape is :crooked
+}
+
+test "a streak may step back by half a degree from the furthest that it has been" {
+  expect through([(0.0, 0.0), (4.0, 0.0), (3.51, 0.0), (6.0, 0.0)]).shape is :straight(_)
+  expect through([(0.0, 0.0), (4.0, 0.0), (3.49, 0.0), (6.0, 0.0)]).shape is :crooked
+  expect through([(0.0, 0.0), (4.0, 0.0), (3.7, 0.0), (3.4, 0.0), (6.0, 0.0)]).shape is :crooked
+  expect through([(0.0, 0.0), (-0.49, 0.0), (6.0, 0.0)]).shape is :straight(_)
+  expect through([(0.0, 0.0), (-0.51, 0.0), (6.0, 0.0)]).shape is :crooked
+}

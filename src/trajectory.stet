@@ -93,6 +93,9 @@ pub spec fn is_trusted_view(
 pub fn solve(cameras: Cameras, first: Streak, second: Streak) -> Verdict {
   claim if result is :meteor(path) { path.plane_angle >= cameras.min_angle }
   claim if result is :meteor(path) { is_trusted_view(cameras, first, second, path.heading) }
+  claim if result is :meteor(_) {
+    cross_planes(cameras, first, second) returns seen and share_a_stretch(seen.first, seen.second)
+  }
 
   crossing = cross_planes(cameras, first, second) catch rejection { return :rejected(rejection) }
   path = follow(crossing, first, second) catch rejection { return :rejected(rejection) }
@@ -185,13 +188,25 @@ fn track_of(streak: Streak, camera: Place, line: Line, clock_turn: F64) -> Track
 // start the second's really came.
 data Comparison { speed_mismatch: F64, lag: Duration }
 
+// Both tracks run forward along the line, and overlap by a third of the shorter one.
+spec fn share_a_stretch(first: Track, second: Track) -> Bool {
+  (first_from, first_to) = (first.fixes[0].km, first.fixes[first.fixes.size - 1].km)
+  (second_from, second_to) = (second.fixes[0].km, second.fixes[second.fixes.size - 1].km)
+  first_to - first_from > 0.0
+    and second_to - second_from > 0.0
+    and min(first_to, second_to) - max(first_from, second_from)
+      >= 1.0 / 3.0 * min(first_to - first_from, second_to - second_from)
+}
+
 // Only the shared stretch is compared, since a meteor slows as it falls.
 fn compare(first: Track, second: Track) -> Comparison {
-  if first.length_km() <= 0.0 or second.length_km() <= 0.0 { fail Rejection.opposite_ways }
+  claim if succeeds { share_a_stretch(first, second) }
+
+  if not (first.length_km() > 0.0 and second.length_km() > 0.0) { fail Rejection.opposite_ways }
 
   from = max(first.from_km(), second.from_km())
   to = min(first.to_km(), second.to_km())
-  if to - from < min_overlap * min(first.length_km(), second.length_km()) {
+  if not (to - from >= min_overlap * min(first.length_km(), second.length_km())) {
     fail Rejection.different_stretches
   }
 
@@ -209,6 +224,7 @@ fn compare(first: Track, second: Track) -> Comparison {
 fn follow(crossing: Crossing, first: Streak, second: Streak) -> Trajectory {
   claim if succeeds { identical(result.plane_angle, crossing.plane_angle) }
   claim if succeeds { identical(result.heading, crossing.line.heading) }
+  claim if succeeds { share_a_stretch(crossing.first, crossing.second) }
 
   Comparison { speed_mismatch, lag } = compare(crossing.first, crossing.second)
   if not (speed_mismatch <= max_speed_mismatch) { fail Rejection.different_speeds }

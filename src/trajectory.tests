@@ -1,4 +1,5 @@
 import ./sky { Flight, cameras, dusk, east, place, west }
+import ./streak { Sample }
 
 fn path_of(first: Streak, second: Streak) -> Trajectory {
   :meteor(path) = solve(cameras, first, second) else panic("the streaks are one meteor")
@@ -152,6 +153,7 @@ test "each limit on height and speed is where README.md says" {
   expect verdict_on(between_heights(61.0, 14.0)) is :rejected(:height(_))
   expect verdict_on(between_heights(100.0, 103.0)) is :meteor(_)
   expect verdict_on(between_heights(100.0, 105.0)) == :rejected(:climbing)
+  expect verdict_on(between_heights(159.0, 161.0)) is :rejected(:height(km)) and km > 160.0
   expect verdict_on(Flight { speed_km_s: each(9.1, 79.0) }) is :meteor(_)
   expect verdict_on(Flight { speed_km_s: each(8.9, 81.0) }) is :rejected(:speed(_))
 }
@@ -167,6 +169,60 @@ test "two meteors at the same moment aren't one" {
     == :rejected(:different_stretches)
   far_east = Flight { begin: place(-34.0, 143.5, 105.0), end: place(-34.25, 143.45, 80.0) }
   expect solve(cameras, first, far_east.seen(east)) == :rejected(:never_meet)
+}
+
+// Returns none if the streaks are one meteor.
+fn rejection_of(first: Streak, second: Streak) -> Rejection? {
+  if solve(cameras, first, second) is :rejected(why) { why } else { none }
+}
+
+test "the cameras have to share a third of the shorter track" {
+  // The longer track is from 0.3 to 0.7 of the flight. The shorter covers 0.3, off either end.
+  (shared, is_enough) = each((0.101, true), (0.099, false))
+  from = each(shared, 0.7 - shared)
+  why = if each(true, false) {
+    rejection_of(
+      Flight {}.seen(west, from: 0.3, to: 0.7),
+      Flight {}.seen(east, from: from, to: from + 0.3),
+    )
+  } else {
+    rejection_of(
+      Flight {}.seen(west, from: from, to: from + 0.3),
+      Flight {}.seen(east, from: 0.3, to: 0.7),
+    )
+  }
+
+  expect if is_enough { why is none } else { why == :different_stretches }
+}
+
+test "the cameras' speeds have to be within 20% of the faster" {
+  first = Flight { speed_km_s: 40.0 }.seen(west)
+  expect rejection_of(first, Flight { speed_km_s: each(32.1, 49.9) }.seen(east)) is none
+  expect rejection_of(first, Flight { speed_km_s: each(31.9, 50.1) }.seen(east))
+    == :different_speeds
+}
+
+test "a path may climb by 5 degrees and no more" {
+  // The flight is 45.2 km long, so that's a rise of 3.94 km.
+  expect verdict_on(between_heights(100.0, 103.9)) is :meteor(_)
+  expect verdict_on(between_heights(100.0, 104.0)) == :rejected(:climbing)
+}
+
+test "sight lines can't meet behind a camera" {
+  // Each camera looks along the horizon, and one of them looks away from the meteor.
+  low = Flight { begin: place(-44.0, 141.5, 105.0), end: place(-44.0, 141.5, 85.0) }
+  (first, second) = (low.seen(west), low.seen(east))
+  loose = Cameras { ..cameras, min_angle: 1.0 }
+  expect solve(loose, first, second) is :meteor(_)
+  expect solve(loose, first, behind(second)) == :rejected(:never_meet)
+  expect solve(loose, behind(first), second) == :rejected(:never_meet)
+}
+
+fn behind(streak: Streak) -> Streak {
+  Streak(streak.name, streak.samples.map(each => Sample {
+    ..each,
+    direction: each.direction.scale(-1.0),
+  }))
 }
 
 test "sight lines can't meet through the ground" {

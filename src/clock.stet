@@ -44,6 +44,7 @@ pub fn ErrorLine.at(self, time: Moment) -> Duration {
 // The error that pairing allows for, which is none unless there's a correction.
 pub fn Estimate.error_at(self, time: Moment) -> Duration {
   claim if self is not :corrected(..) { result == 0s }
+  claim if self is :corrected(fit, _) { result == fit.line.at(time) }
 
   if self is :corrected(fit, _) { fit.line.at(time) } else { 0s }
 }
@@ -73,6 +74,9 @@ pub fn estimate(votes: [Vote], limits: Limits) -> Estimate {
       votes.has(vote) and (vote.gap - fit.line.at(vote.time)).abs() <= limits.tolerance
     }
   }
+
+  claim if result is :corrected(fit, rival) { fit.support.size > 2 * rival }
+  claim if result is :too_few(pairs) { pairs < limits.min_pairs }
 
   best = best_fit(votes, limits)
   pairs = best.support.size

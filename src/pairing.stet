@@ -29,6 +29,14 @@ pub spec fn share_no_streak(meteors: [Meteor]) -> Bool {
   }
 }
 
+// The vote has this path's time and gap, and the path is good enough to vote.
+spec fn is_vote_of(vote: Vote, path: Trajectory, max_offset: Duration) -> Bool {
+  vote.time == path.start
+    and vote.gap == path.gap
+    and -max_offset <= path.gap <= max_offset
+    and path.speed_mismatch <= 0.1
+}
+
 pub fn pair(cameras: Cameras, firsts: [Streak], seconds: [Streak], limits: Limits) -> Pairing {
   claim share_no_streak(result.meteors)
 
@@ -47,6 +55,17 @@ pub fn pair(cameras: Cameras, firsts: [Streak], seconds: [Streak], limits: Limit
 
   claim if result.clock is :corrected(fit, _) {
     fit.support.size >= limits.min_pairs and clock.are_independent(fit.support)
+  }
+
+  // Each pair behind a correction is two real streaks that pass the geometry, and agrees with it.
+  claim if result.clock is :corrected(fit, _) {
+    every vote in fit.support {
+      0 <= vote.first < firsts.size
+        and 0 <= vote.second < seconds.size
+        and solve(cameras, firsts[vote.first], seconds[vote.second]) is :meteor(path)
+        and is_vote_of(vote, path, limits.max_offset)
+        and (vote.gap - fit.line.at(vote.time)).abs() <= limits.tolerance
+    }
   }
 
   votes = gather_votes(cameras, firsts, seconds, limits.max_offset)
@@ -70,6 +89,13 @@ fn gather_votes(
   seconds: [Streak],
   max_offset: Duration,
 ) -> List<Vote> {
+  claim every vote in result {
+    0 <= vote.first < firsts.size
+      and 0 <= vote.second < seconds.size
+      and solve(cameras, firsts[vote.first], seconds[vote.second]) is :meteor(path)
+      and is_vote_of(vote, path, max_offset)
+  }
+
   var votes = List<Vote>()
   for i, first in firsts {
     for j, second in seconds {

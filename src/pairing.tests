@@ -37,6 +37,40 @@ test "an error beyond the largest offset isn't looked for" {
   expect pair(cameras, firsts, seconds, Limits { ..usual, max_offset: 21m }).meteors.size == 3
 }
 
+test "a gap votes only if it's within the largest offset, even if the streaks overlap" {
+  // The streaks last a second, so they come within the offset of each other either way.
+  sign = each(1, -1)
+  firsts = hourly(3).map(flight => flight.seen(west))
+  within = pairing_of(firsts, hourly(3).map(flight => flight.seen(east, (10m - 10ms) * sign)))
+  expect within.clock is :corrected(..) and within.meteors.size == 3
+  beyond = pairing_of(firsts, hourly(3).map(flight => flight.seen(east, (10m + 10ms) * sign)))
+  expect beyond.votes.is_empty() and beyond.meteors.is_empty()
+}
+
+test "a vote has its own streaks, its time by the first clock, and its gap" {
+  flights = hourly(3)
+  votes = pairing_of(flights.map(flight => flight.seen(west)), [flights[2].seen(east, 42s)]).votes
+  expect votes is [Vote { first: 2, second: 0, time, gap }]
+    and (time - flights[2].start).abs() < 1ms
+    and (gap - 42s).abs() < 1ms
+}
+
+test "a vote needs speeds within 10% of the faster" {
+  first = Flight { speed_km_s: 40.0 }.seen(west)
+  expect pairing_of([first], [Flight { speed_km_s: each(36.1, 44.3) }.seen(east)]).votes.size == 1
+  expect pairing_of([first], [Flight { speed_km_s: each(35.9, 44.6) }.seen(east)]).votes.is_empty()
+}
+
+test "one meteor that's recorded many times doesn't correct the clock" {
+  flights = List.filled_by(9, i => Flight { start: dusk + 1s * i })
+  found = pairing_of(
+    flights.map(flight => flight.seen(west)),
+    flights.map(flight => flight.seen(east, 42s)),
+  )
+
+  expect found.clock == :too_few(1) and found.meteors.is_empty()
+}
+
 test "a gap that recurs without geometry to back it corrects nothing and pairs nothing" {
   flights = hourly(8)
   gap = each(0s, 42s)

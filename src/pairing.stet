@@ -9,13 +9,14 @@ pub data Candidate { first: Size, second: Size, verdict: Verdict }
 pub data Meteor { first: Size, second: Size, path: Trajectory }
 
 // The meteors are in the order of their first streaks. The votes and the candidates are kept to
-// explain the streaks that are left over.
-pub data Pairing {
-  votes: List<Vote>,
-  clock: Estimate,
-  candidates: List<Candidate>,
-  meteors: List<Meteor>,
+// explain the streaks that are left over. Only `pair` makes one, so its claims reach the report.
+pub type Pairing {
+  pub readonly votes: List<Vote>,
+  pub readonly clock: Estimate,
+  pub readonly candidates: List<Candidate>,
+  pub readonly meteors: List<Meteor>,
 }
+  claim share_no_streak(@meteors)
 
 // A wrong correction invents meteors, so a vote needs closer speeds than a pair does. Few true
 // pairs are lost by it, and half of the chance ones.
@@ -38,8 +39,6 @@ spec fn is_vote_of(vote: Vote, path: Trajectory, max_offset: Duration) -> Bool {
 }
 
 pub fn pair(cameras: Cameras, firsts: [Streak], seconds: [Streak], limits: Limits) -> Pairing {
-  claim share_no_streak(result.meteors)
-
   // Each path is the one that geometry gives for its own two streaks, and agrees with the clock.
   claim every meteor in result.meteors {
     meteor.first < firsts.size
@@ -51,6 +50,22 @@ pub fn pair(cameras: Cameras, firsts: [Streak], seconds: [Streak], limits: Limit
   claim every meteor in result.meteors { meteor.path.plane_angle >= cameras.min_angle }
   claim every meteor in result.meteors {
     timing_miss(meteor.path, result.clock) <= limits.tolerance
+  }
+
+  // Two streaks that pass every test are never both left unpaired.
+  claim every i in 0..firsts.size {
+    every j in 0..seconds.size {
+      if are_together(
+        firsts[i],
+        seconds[j],
+        result.clock.error_at(firsts[i].start()),
+        limits.tolerance,
+      )
+          and solve(cameras, firsts[i], seconds[j]) returns :meteor(path)
+          and timing_miss(path, result.clock) <= limits.tolerance {
+        any meteor in result.meteors { meteor.first == i or meteor.second == j }
+      }
+    }
   }
 
   claim if result.clock is :corrected(fit, _) {
@@ -127,6 +142,14 @@ fn gather_candidates(
     if each.verdict is :meteor(path) { path.plane_angle >= cameras.min_angle }
   }
 
+  claim every i in 0..firsts.size {
+    every j in 0..seconds.size {
+      if are_together(firsts[i], seconds[j], estimate.error_at(firsts[i].start()), tolerance) {
+        any each in result { each.first == i and each.second == j }
+      }
+    }
+  }
+
   var candidates = List<Candidate>()
   for i, first in firsts {
     error = estimate.error_at(first.start())
@@ -142,6 +165,9 @@ fn gather_candidates(
 
 // How far apart the cameras put the meteor's passing of one point, once the clock is corrected.
 pub fn timing_miss(path: Trajectory, estimate: Estimate) -> Duration {
+  claim result
+    == max(path.gap - estimate.error_at(path.start), estimate.error_at(path.start) - path.gap)
+
   (path.gap - estimate.error_at(path.start)).abs()
 }
 
@@ -156,8 +182,20 @@ fn ranked(candidates: [Candidate], estimate: Estimate, tolerance: Duration) -> L
     }
   }
 
+  claim every each in candidates {
+    if each.verdict is :meteor(path) and timing_miss(path, estimate) <= tolerance {
+      any meteor in result { meteor.first == each.first and meteor.second == each.second }
+    }
+  }
+
   var passed = List<Meteor>()
-  for candidate in candidates {
+  for at, candidate in candidates {
+    invariant every each in candidates[..at] {
+      if each.verdict is :meteor(path) and timing_miss(path, estimate) <= tolerance {
+        any meteor in passed { meteor.first == each.first and meteor.second == each.second }
+      }
+    }
+
     if candidate.verdict is :meteor(path) and timing_miss(path, estimate) <= tolerance {
       passed.push(Meteor { first: candidate.first, second: candidate.second, path })
     }

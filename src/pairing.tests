@@ -98,6 +98,19 @@ test "of two streaks that would fit, the closer gets the meteor" {
   expect pairs_of([flight.seen(west)], [worse, flight.seen(east)]) == [(0, 1)]
 }
 
+test "a miss in timing and one in speed are each weighed as a share of its limit" {
+  // The speed is out by 10%, which is half of its limit, as 250 ms is.
+  slower = Flight { start: dusk - 60ms, speed_km_s: 31.5 }.seen(east)
+  expect pairs_of([Flight {}.seen(west)], [slower, Flight {}.seen(east, 230ms)]) == [(0, 1)]
+  expect pairs_of([Flight {}.seen(west)], [Flight {}.seen(east, 270ms), slower]) == [(0, 1)]
+}
+
+test "a brief meteor is paired though the clocks keep its streaks from overlapping" {
+  brief = Flight { end: place(-34.05, 141.49, 100.0), speed_km_s: 70.0 }
+  expect brief.seen(west).duration() < 110ms
+  expect pairs_of([brief.seen(west)], [brief.seen(east, each(-490ms, 490ms))]) == [(0, 0)]
+}
+
 test "a streak that was recorded twice makes one meteor" {
   first = Flight {}.seen(west)
   second = Flight {}.seen(east)
@@ -110,6 +123,13 @@ test "two meteors of one shower at one moment each find their own partner" {
   other = Flight { begin: place(-34.0, 141.55, 105.0), end: place(-34.25, 141.5, 80.0) }
   expect pairs_of([one.seen(west), other.seen(west)], [other.seen(east), one.seen(east)])
     == [(0, 1), (1, 0)]
+}
+
+test "meteors are listed in the order of their first streaks, however well each fits" {
+  flights = hourly(3)
+  errors = each([300ms, 0s, -400ms], [0s, 400ms, -300ms], [400ms, -300ms, 0s])
+  seconds = List.filled_by(3, i => flights[2 - i].seen(east, errors[i]))
+  expect pairs_of(flights.map(flight => flight.seen(west)), seconds) == [(0, 2), (1, 1), (2, 0)]
 }
 
 test "a station with no streaks shares no meteors" {

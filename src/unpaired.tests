@@ -1,14 +1,20 @@
+import ./clock { Limits }
+import ./earth { Place }
 import ./sky { Flight, cameras, dusk, east, place, usual, west }
 import ./streak { Sample }
 
 // The reasons for the western station's leftovers, and then the eastern's.
-fn reasons(firsts: List<Streak>, seconds: List<Streak>) -> (List<Reason>, List<Reason>) {
-  found = pairing.pair(cameras, firsts, seconds, usual)
+fn reasons(
+  firsts: List<Streak>,
+  seconds: List<Streak>,
+  limits: Limits = usual,
+) -> (List<Reason>, List<Reason>) {
+  found = pairing.pair(cameras, firsts, seconds, limits)
   first = Station { name: "West", place: west, streaks: firsts }
   second = Station { name: "East", place: east, streaks: seconds }
   (
-    list(:first, first, found, usual.tolerance).map(each => each.reason),
-    list(:second, second, found, usual.tolerance).map(each => each.reason),
+    list(:first, first, found, limits.tolerance).map(each => each.reason),
+    list(:second, second, found, limits.tolerance).map(each => each.reason),
   )
 }
 
@@ -44,6 +50,77 @@ test "a streak with no partner is judged by its looks" {
 
 fn turned(direction: earth.Vector) -> earth.Vector { earth.turned_east(direction, 0.05) }
 
+// A straight streak that moves from `azimuth` and `altitude` toward the zenith, all in degrees.
+data Glide {
+  start: Moment = dusk,
+  azimuth: F64 = 90.0,
+  altitude: F64 = 20.0,
+  rise: F64 = 10.0,
+  duration: Duration = 1s,
+}
+
+fn Glide.seen(self, camera: Place, clock_error: Duration = 0s) -> Streak {
+  north = place(camera.latitude + 90.0, camera.longitude, 0.0).up()
+  level = north.scale(@azimuth.to_radians().cos())
+    + north.cross(camera.up()).scale(@azimuth.to_radians().sin())
+  Streak("G", List.filled_by(3, step => {
+    altitude = (@altitude + @rise * F64(step) / 2.0).to_radians()
+    sight = level.scale(altitude.cos()) + camera.up().scale(altitude.sin())
+    Sample {
+      time: @start + @duration * step / 2 + clock_error,
+      direction: earth.turned_east(sight, -earth.turn_in(clock_error)),
+    }
+  }))
+}
+
+fn reason_for(duration: Duration, degrees: F64) -> Reason {
+  reason_alone(Glide { duration, rise: degrees }.seen(west))
+}
+
+test "an aircraft lasts 10 s, or 3 s at under 2 degrees a second, and an insect beats 77" {
+  expect reason_for(10s, 60.0) == :aircraft
+  expect reason_for(9990ms, 60.0) == :alone
+  expect reason_for(3s, 5.97) == :aircraft
+  expect reason_for(3s, 6.03) == :alone
+  expect reason_for(2990ms, 1.5) == :alone
+  expect reason_for(500ms, 38.4) == :alone
+  expect reason_for(500ms, 38.6) == :insect
+}
+
+test "a streak is below the horizon if all of it is 3 degrees down" {
+  expect reason_alone(Glide { altitude: -13.05 }.seen(west)) == :below_horizon
+  expect reason_alone(Glide { altitude: -12.95 }.seen(west)) == :alone
+}
+
+test "of a streak's looks, the horizon comes first, then aircraft, and then its shape" {
+  expect reason_alone(Glide { altitude: -20.0, duration: 20s }.seen(west)) == :below_horizon
+  expect reason_for(20s, 0.5) == :aircraft
+  expect reason_for(2ms, 0.5) == :too_short
+}
+
+test "only the second station's horizon is turned by the clock's error" {
+  error = each(-5h, 5h)
+
+  // The speeds differ, so that no other gap gets a vote.
+  flights = List.filled_by(3, i => Flight { start: dusk + 1h * i, speed_km_s: 20.0 * F64(i + 1) })
+  glides = [
+    Glide { start: dusk + 3h, azimuth: 90.0, altitude: -12.8 },
+    Glide { start: dusk + 4h, azimuth: 90.0, altitude: -13.2 },
+    Glide { start: dusk + 5h, azimuth: 270.0, altitude: -12.8 },
+    Glide { start: dusk + 6h, azimuth: 270.0, altitude: -13.2 },
+  ]
+
+  // The second station's glides come a minute after the first's, so that none is a coincidence.
+  (firsts, seconds) = reasons(
+    flights.map(flight => flight.seen(west)) + glides.map(glide => glide.seen(west)),
+    flights.map(flight => flight.seen(east, error))
+      + glides.map(glide => Glide { ..glide, start: glide.start + 1m }.seen(east, error)),
+    Limits { ..usual, max_offset: 5h + 10m },
+  )
+
+  expect firsts == [:alone, :below_horizon, :alone, :below_horizon] and seconds == firsts
+}
+
 test "a paired streak isn't listed, and its double is" {
   flight = Flight {}
   expect reasons([flight.seen(west)], [flight.seen(east), flight.seen(east, 100ms)])
@@ -75,4 +152,43 @@ test "once the clock is corrected, a match at another gap is no excuse" {
   flights = List.filled_by(4, i => Flight { start: dusk + 1h * i })
   seconds = List.filled_by(4, i => flights[i].seen(east, if i < 3 { 42s } else { 99s }))
   expect reasons(flights.map(flight => flight.seen(west)), seconds) == ([:alone], [:alone])
+}
+
+test "of several gaps that would fit, the smallest is given" {
+  seconds = [-99s, 42s, 60s].map(error => Flight {}.seen(east, error))
+  expect reasons([Flight {}.seen(west)], seconds).0 is [:clock_unknown(1, _)]
+}
+
+test "a streak that passed every test is a duplicate however it looks, but a mistimed one isn't" {
+  slow = Flight { end: place(-34.9, 141.45, 80.0), speed_km_s: 10.0 }
+  expect reasons(
+    [slow.seen(west)],
+    [slow.seen(east), slow.seen(east, 100ms), slow.seen(east, 1s)],
+  ).1 == [:partner_taken(0), :aircraft]
+}
+
+// What the other camera may have recorded beside a meteor, in the order of NOTES.md.
+type Other = mistimed | shallow | at_another_gap | head_on | coincidence
+
+test "of two things that the other camera saw, the likelier reason is given" {
+  flight = Flight {}
+  (one, other) = (each(Other.all), each(Other.all))
+  seconds = [one, other].map(kind => match kind {
+    :mistimed => flight.seen(east, 800ms)
+    :shallow => flight.seen(west)
+    :at_another_gap => flight.seen(east, 42s)
+    :head_on =>
+      Flight { end: Place { ..west, height_km: 2.0 }, speed_km_s: 100.0 }.seen(east, to: 0.3)
+    :coincidence => Flight { speed_km_s: 60.0 }.seen(east)
+  })
+
+  [reason] = reasons([flight.seen(west)], seconds).0 else panic("one streak has one reason")
+  (partner, likelier) = if Int(other) < Int(one) { (1, other) } else { (0, one) }
+  expect match likelier {
+    :mistimed => reason is :mistimed(named, _) and named == partner
+    :shallow => reason is :rejected(named, :shallow(_)) and named == partner
+    :at_another_gap => reason is :clock_unknown(named, _) and named == partner
+    :head_on => reason == :rejected(partner, :head_on)
+    :coincidence => reason == :rejected(partner, :different_speeds)
+  }
 }

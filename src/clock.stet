@@ -49,6 +49,13 @@ pub fn Estimate.error_at(self, time: Moment) -> Duration {
   if self is :corrected(fit, _) { fit.line.at(time) } else { 0s }
 }
 
+// The same error, at the moment when the second clock read `reading`.
+pub fn Estimate.error_at_reading(self, reading: Moment) -> Duration {
+  :corrected(fit, _) = self else return 0s
+  Duration.from_float_seconds(fit.line.at(reading).float_seconds() / (1.0 + fit.line.drift))
+    else panic("the drift is limited")
+}
+
 fn Vote.agrees_with(self, line: ErrorLine, tolerance: Duration) -> Bool {
   (@gap - line.at(@time)).abs() <= tolerance
 }

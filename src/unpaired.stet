@@ -50,7 +50,7 @@ pub fn list(side: Side, station: Station, found: Pairing, tolerance: Duration) -
     }
 
     if is_paired(side, i, found) { continue }
-    clock_error = if side == :second { found.clock.error_at(streak.start()) } else { 0s }
+    clock_error = if side == :second { found.clock.error_at_reading(streak.start()) } else { 0s }
     up = earth.turned_east(station.place.up(), -earth.turn_in(clock_error))
     unpaired.push(Unpaired { streak: i, reason: likeliest(appearance(streak, up), clues.get(i)) })
   }

@@ -121,6 +121,19 @@ test "only the second station's horizon is turned by the clock's error" {
   expect firsts == [:alone, :below_horizon, :alone, :below_horizon] and seconds == firsts
 }
 
+test "the horizon goes by the error when the streak was seen, and not when its clock said" {
+  // This clock gains 10 minutes, or 2.5 degrees of sky, in the 10 hours that it's ahead by.
+  flights = List.filled_by(3, i => Flight { start: dusk + 1h * i, speed_km_s: 20.0 * F64(i + 1) })
+  (altitude, reason) = each((-12.8, Reason.alone), (-13.2, :below_horizon))
+  glide = Glide { start: dusk + 3h, azimuth: each(90.0, 270.0), altitude }
+  expect reasons(
+    flights.map(flight => flight.seen(west)),
+    flights.map(flight => flight.seen(east, 10h + (flight.start - dusk) / 60))
+      + [glide.seen(east, 10h + 3m)],
+    Limits { ..usual, max_offset: 11h, max_drift: 60.0 },
+  ) == ([], [reason])
+}
+
 test "a paired streak isn't listed, and its double is" {
   flight = Flight {}
   expect reasons([flight.seen(west)], [flight.seen(east), flight.seen(east, 100ms)])

@@ -35,10 +35,57 @@ fn Side.own_first(self, first: Int, second: Int) -> (Int, Int) {
   }
 }
 
+// Whether the two positions are this side's streak, and the other's partner.
+spec fn are_pair(side: Side, streak: Int, partner: Int, first: Int, second: Int) -> Bool {
+  if side == :first {
+    streak == first and partner == second
+  } else {
+    streak == second and partner == first
+  }
+}
+
+// What a reason says about the other camera is so.
+spec fn is_borne_out(
+  reason: Reason,
+  side: Side,
+  streak: Int,
+  found: Pairing,
+  tolerance: Duration,
+) -> Bool {
+  match reason {
+    :partner_taken(partner) => any each in found.candidates {
+      are_pair(side, streak, partner, each.first, each.second)
+        and each.verdict is :meteor(path)
+        and pairing.timing_miss(path, found.clock) <= tolerance
+    }
+    :mistimed(partner, miss) => miss > tolerance and any each in found.candidates {
+      are_pair(side, streak, partner, each.first, each.second)
+        and each.verdict is :meteor(path)
+        and pairing.timing_miss(path, found.clock) == miss
+    }
+    :rejected(partner, why) => any each in found.candidates {
+      are_pair(side, streak, partner, each.first, each.second)
+        and each.verdict is :rejected(failed)
+        and identical(failed, why)
+    }
+    :clock_unknown(partner, gap) => found.clock is not :corrected(..) and any vote in found.votes {
+      are_pair(side, streak, partner, vote.first, vote.second) and vote.gap == gap
+    }
+    :alone => every each in found.candidates {
+      streak != if side == :first { each.first } else { each.second }
+    }
+    :below_horizon | :aircraft | :insect | :too_short => true
+  }
+}
+
 pub fn list(side: Side, station: Station, found: Pairing, tolerance: Duration) -> List<Unpaired> {
   // Each streak is listed once if it's in no meteor, and otherwise not at all.
   claim every i in 0..station.streaks.size {
     result.count(each => each.streak == i) == if is_paired(side, i, found) { 0 } else { 1 }
+  }
+
+  claim every each in result {
+    is_borne_out(each.reason, side, each.streak, found, tolerance)
   }
 
   clues = clues_by_streak(side, found, tolerance)
@@ -75,6 +122,8 @@ fn likeliest(looks: Reason?, clue: Clue?) -> Reason {
 
 // Returns none for a streak that looks like a meteor.
 fn appearance(streak: Streak, up: earth.Vector) -> Reason? {
+  claim result is none | some(:below_horizon | :aircraft | :insect | :too_short)
+
   if streak.samples.all(sample => earth.is_below_horizon(sample.direction, up)) {
     return :below_horizon
   }
@@ -90,6 +139,11 @@ fn appearance(streak: Streak, up: earth.Vector) -> Reason? {
 }
 
 fn clues_by_streak(side: Side, found: Pairing, tolerance: Duration) -> Map<Int, Clue> {
+  claim every streak, clue in result { is_borne_out(clue.reason, side, streak, found, tolerance) }
+  claim every each in found.candidates {
+    result.has(if side == :first { each.first } else { each.second })
+  }
+
   var clues = Map<Int, Clue>()
   for candidate in found.candidates {
     (own, partner) = side.own_first(candidate.first, candidate.second)

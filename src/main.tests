@@ -2,7 +2,7 @@
 import time
 import server/scenarios { CommandResult, run_command, start_command, write_file }
 import ./earth
-import ./sky { Flight, dusk }
+import ./sky { Flight, dusk, place }
 import ./streak { Streak }
 
 fn cloudy_night(name: Str, longitude: Str) -> Text {
@@ -28,6 +28,14 @@ fn write_meteors(errors: [Duration]) {
     east.add(rows_of(flight.seen(sky.east, error, "E{i}")))
   }
 
+  write_file("west", west)
+  write_file("east", east)
+}
+
+fn write_night(wests: [Flight], easts: [Flight], error: Duration) {
+  var west = cloudy_night("West", "141"), east = cloudy_night("East", "142")
+  for i, flight in wests { west.add(rows_of(flight.seen(sky.west, name: "W{i}"))) }
+  for i, flight in easts { east.add(rows_of(flight.seen(sky.east, error, "E{i}"))) }
   write_file("west", west)
   write_file("east", east)
 }
@@ -101,6 +109,64 @@ test "each station's unpaired streaks are listed with their reasons" with scenar
   })
 }
 
+// Something that the cameras record, in one of a few slots so that events often coincide.
+type Kind = both | west_only | east_only | twice_in_east | two_speeds | shallow | flash
+type Slot = Int where 0 <= it < 8
+data Event { kind: Kind, slot: Slot }
+type Events = List<Event> where it.size <= 16
+
+// The flights that the western camera sees, and the eastern.
+fn flights_of(event: Event) -> (List<Flight>, List<Flight>) {
+  flight = Flight { start: dusk + 1h * event.slot }
+  along = Flight { ..flight, begin: place(-34.0, 141.3, 100.0), end: place(-34.02, 141.7, 90.0) }
+  match event.kind {
+    :both => ([flight], [flight])
+    :west_only => ([flight], [])
+    :east_only => ([], [flight])
+    :twice_in_east => ([flight], [flight, flight])
+    :two_speeds =>
+      ([Flight { ..flight, speed_km_s: 20.0 }], [Flight { ..flight, speed_km_s: 60.0 }])
+    :shallow => ([along], [along])
+    :flash => ([Flight { ..flight, end: place(-34.001, 141.5, 105.0) }], [])
+  }
+}
+
+test "the report lists every streak once, and pairs just the meteors that both cameras saw" (
+  events: Events,
+  is_clock_off: Bool,
+) with scenarios {
+  wests = events.flat_map(event => flights_of(event).0)
+  easts = events.flat_map(event => flights_of(event).1)
+  error = if is_clock_off { 42s } else { 0s }
+
+  // In each slot, the plain meteor's streaks pair off until one camera has none left.
+  shared = List.filled_by(8, slot => {
+    plain = Flight { start: dusk + 1h * slot }
+    min(wests.count(each => each == plain), easts.count(each => each == plain))
+  })
+
+  is_clock_known = not is_clock_off or shared.count(count => count > 0) >= 4
+  with_tool(() => {
+    write_night(wests, easts, error)
+    lines = run_command("west east").stdout.lines().map(line => line.words().map(word => "{word}"))
+    meteors = lines.filter(words => words.get(1) == "+")
+    expect meteors.size == if is_clock_known { shared.sum() } else { 0 }
+
+    listed = meteors.flat_map(words => [words[0], words[2]])
+      + lines
+        .filter(words => words.get(1) is some(word) and word.starts_with("2026-"))
+        .map(words => words[0])
+    names = List.filled_by(wests.size, i => "W{i}") + List.filled_by(easts.size, i => "E{i}")
+    expect listed.sorted() == names.sorted()
+
+    for words in meteors {
+      expect wests[number_in(words[0])] == easts[number_in(words[2])]
+    }
+  })
+}
+
+fn number_in(name: Str) -> Int { name[1..].to_int() else panic("that's a streak's name") }
+
 test "a clock that was reset is pointed out" with scenarios {
   with_tool(() => {
     write_meteors([42s, 42s, 42s, 42s, 0s, 0s, 0s, 0s])
@@ -121,6 +187,37 @@ test "each option takes effect" with scenarios {
     }
 
     expect prints("--max-drift 0 --tolerance 2s", "Shared meteors: 4")
+  })
+}
+
+test "the defaults are README.md's" with scenarios {
+  with_tool(() => {
+    help = run_command("--help").stdout
+    for words in [
+      "for (600s by", "hour (2 by", "clock (500ms by", "needs (4 by", "degrees (10 by",
+    ] {
+      expect help.contains(words)
+    }
+  })
+}
+
+test "each option's range is README.md's" with scenarios {
+  (option, inside, outside) = each(
+    ("--max-offset", "0s", "-1ms"),
+    ("--max-offset", "24h", "86401s"),
+    ("--max-drift", "0", "-0.1"),
+    ("--max-drift", "60", "60.1"),
+    ("--tolerance", "10ms", "9ms"),
+    ("--tolerance", "1m", "61s"),
+    ("--min-pairs", "2", "1"),
+    ("--min-angle", "1", "0.9"),
+    ("--min-angle", "90", "90.1"),
+  )
+
+  with_tool(() => {
+    write_meteors([0s, 0s])
+    expect run_command("west east {option}={inside}").exit_code == 0
+    expect run_command("west east {option}={outside}").exit_code == 2
   })
 }
 

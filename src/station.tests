@@ -19,6 +19,29 @@ test "rows are gathered into streaks, and both are put in order of time" {
     == "#1 2026-12-14T15:00:00.000Z 0s, late 2026-12-14T15:10:00.000Z 100ms"
 }
 
+type Name = a | b | c
+
+test "each row goes to its own streak, in any order, unless it repeats a time" (
+  rows: List<(Name, u8)>,
+) {
+  file =
+    top + rows.map(((name, tick)) => "{name.name},{Moment.from_seconds(tick)},{tick},0\n").join("")
+  if Set.of(rows).size < rows.size {
+    expect problem_with(file).contains("already has a row for this time")
+    return
+  }
+
+  streaks = parse(file).streaks
+  expect streaks.map(each => each.start()).is_sorted()
+  expect streaks.size == Set.of(rows.map(((name, _)) => name)).size
+  expect streaks.sum(each => each.samples.size) == rows.size
+  for (name, tick) in rows {
+    time = Moment.from_seconds(tick)
+    sample = Sample { time, direction: SkyDirection { ra: F64(tick), dec: 0.0 }.vector_at(time) }
+    expect streaks.any(each => each.name == name.name and each.samples.has(sample))
+  }
+}
+
 test "a cloudy night has no streaks" { expect parse(top).streaks.is_empty() }
 
 test "comments, other columns, spaces, capitals, CR LF and a byte-order mark are fine" {
@@ -37,6 +60,25 @@ test "a mistake in the headings is named" {
   expect problem_with("# latitude: 1\n" + top) == "line 3: latitude is given twice"
   expect problem_with(headings) == "the table has no streak column"
   expect problem_with(top.replace(",dec", "")) == "the table has no dec column"
+}
+
+test "each number may reach the ends of its range, and no further" {
+  (number, inside, outside) = each(
+    ("-34.2", "-90", "-90.1"),
+    ("-34.2", "90", "90.1"),
+    ("142.1", "-180", "-180.1"),
+    ("142.1", "180", "180.1"),
+    ("50", "-500", "-501"),
+    ("50", "9000", "9001"),
+    ("111", "0", "-0.1"),
+    ("111", "360", "360.1"),
+    ("-22", "-90", "-90.1"),
+    ("-22", "90", "90.1"),
+  )
+
+  file = top + "A,2026-12-14T15:10:00Z,111,-22\n"
+  expect problem_with(file.replace(number, inside)) == "none"
+  expect problem_with(file.replace(number, outside)).contains("must be a number from")
 }
 
 test "a mistake in a row is named, with its line" {

@@ -33,3 +33,9 @@ expect_text err 'no such file or folder'
 
 expect_exit 0 "$PROGRAM" --help
 expect_text out usage
+
+# A report that's lost isn't a success.
+if [ -w /dev/full ]; then
+  expect_exit 3 sh -c '"$PROGRAM" in in > /dev/full'
+  expect_text err 'the report is incomplete'
+fi

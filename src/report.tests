@@ -1,0 +1,42 @@
+import ./sky { Flight, east }
+
+test "each reason has its own words, and names the right partner" {
+  streaks = ["E0", "E1"].map(name => Flight {}.seen(east, name: name))
+  other = Station { name: "East", place: east, streaks }
+  cases: List<(Reason, Str)> = [
+    (:partner_taken(1), "duplicate: E1 fits another streak better"),
+    (:below_horizon, "below the horizon: check the station's position and clock"),
+    (:aircraft, "aircraft or satellite: slow or long-lasting"),
+    (:insect, "insect: crooked, or too fast for a meteor"),
+    (:too_short, "too short to measure"),
+    (:mistimed(1, 800ms), "mistimed: would fit E1, but is 0.80 s out"),
+    (:clock_unknown(1, -2s), "clock unknown: would fit E1 if the second clock were 2.00 s behind"),
+    (:alone, "one camera only: East recorded nothing then"),
+    (:rejected(1, :no_plane), "can't be checked: E1 is too short or crooked"),
+    (:rejected(1, :shallow(9.24)), "too shallow: its plane crosses E1's at only 9.2°"),
+    (:rejected(1, :head_on), "too shallow: with E1, the path is seen almost head-on"),
+    (:rejected(1, :never_meet), "coincidence with E1: the sight lines don't meet"),
+    (:rejected(1, :opposite_ways), "coincidence with E1: they run in opposite directions"),
+    (
+      :rejected(1, :different_stretches),
+      "coincidence with E1: they cover different stretches of the path",
+    ),
+    (:rejected(1, :different_speeds), "coincidence with E1: their speeds disagree"),
+    (:rejected(1, :height(11.0)), "coincidence with E1: they meet at a height of 11.0 km"),
+    (:rejected(1, :speed(7.6)), "coincidence with E1: they give a speed of 7.6 km/s"),
+    (:rejected(1, :climbing), "coincidence with E1: the path would climb"),
+  ]
+
+  for (reason, words) in cases { expect reason_text(reason, other) == words }
+}
+
+test "a place is written for any quarter of the globe" {
+  expect place_text(sky.place(0.5, -0.5, 0.0)) == "0.500°N 0.500°W"
+  expect place_text(sky.place(-0.5, 0.5, 0.0)) == "0.500°S 0.500°E"
+}
+
+test signed {
+  0.25, 2   => "+0.25"
+  -0.25, 2  => "-0.25"
+  -0.004, 2 => "+0.00"
+}

@@ -46,6 +46,38 @@ test "a drift beyond the limit isn't followed" {
   expect estimate(votes, Limits { ..usual, max_drift: 6.0 }).error_at(dusk + 3h) == 15s
 }
 
+test "the fitted drift stops at the limit" {
+  way = each(1, -1)
+  found = estimate_of([(0s, 0s), (10s, 100ms * way), (20s, 200ms * way)])
+  expect found is :corrected(fit, _) and (fit.line.drift * 3600.0).is_near(2.0 * F64(way), 1e-9)
+}
+
+test "the fewest pairs are enough at any drift within the limit" {
+  // These are 20 ms an hour apart, from -2 s to 2 s.
+  hourly_drift = 20ms * each(-100..=100)
+  found = estimate_of(List.filled_by(3, i => (5h * i, 42s + hourly_drift * 5 * i)))
+  expect (found.error_at(dusk + 10h) - 42s - hourly_drift * 10).abs() < 1ms
+}
+
+test "a pair agrees if its gap is within the tolerance on either side" {
+  steady = Limits { ..usual, max_drift: 0.0, min_pairs: 4 }
+  within = votes_of([(0h, 42490ms), (1h, 41510ms), (2h, 41510ms), (3h, 42490ms)])
+  expect estimate(within, steady).error_at(dusk) == 42s
+  beyond = votes_of([(0h, 42510ms), (1h, 41490ms), (2h, 41490ms), (3h, 42510ms)])
+  expect estimate(beyond, steady) == :too_few(2)
+}
+
+test "a stray gap just below the true one doesn't hide it" {
+  steady = Limits { ..usual, max_drift: 0.0 }
+  votes = votes_of([(0h, 42s - 100ms * each(11..50)), (1h, 42s), (2h, 42s), (3h, 42s)])
+  expect estimate(votes, steady) is :corrected(fit, 1) and fit.line.at(dusk) == 42s
+}
+
+test "with no correction, there's no error by either clock" {
+  found = each(Estimate.too_few(2), :unclear(6, 4))
+  expect found.error_at(dusk) == 0s and found.error_at_reading(dusk) == 0s
+}
+
 test "a drifting clock is followed through jitter and chance pairs" (
   offset: i8,
   drift: i8,

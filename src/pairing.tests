@@ -111,6 +111,12 @@ test "a brief meteor is paired though the clocks keep its streaks from overlappi
   expect pairs_of([brief.seen(west)], [brief.seen(east, each(-490ms, 490ms))]) == [(0, 0)]
 }
 
+test "a meteor is paired though one camera caught it over a tolerance after the other" {
+  slow = Flight { speed_km_s: 15.0 }
+  expect pairs_of([slow.seen(west, from: 0.6)], [slow.seen(east)]) == [(0, 0)]
+  expect pairs_of([slow.seen(west)], [slow.seen(east, from: 0.6)]) == [(0, 0)]
+}
+
 test "a streak that was recorded twice makes one meteor" {
   first = Flight {}.seen(west)
   second = Flight {}.seen(east)

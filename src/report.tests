@@ -35,6 +35,11 @@ test "a place is written for any quarter of the globe" {
   expect place_text(sky.place(-0.5, 0.5, 0.0)) == "0.500°S 0.500°E"
 }
 
+test error_text {
+  10ms  => "0.01 s ahead"
+  -10ms => "0.01 s behind"
+}
+
 test signed {
   0.25, 2   => "+0.25"
   -0.25, 2  => "-0.25"

@@ -33,6 +33,12 @@ test "the plane is fitted to every point, and not just the ends" {
   expect degrees_between(pole_of(points), vec3(0.0, 0.0, 1.0)) < 0.01
 }
 
+test "the plane of a streak that crosses half the sky is fitted too" {
+  // The offsets cancel around the equator, since sin 30° + sin 150° is sin 90°.
+  points = [(0.0, 0.0), (30.0, 0.2), (90.0, -0.2), (150.0, 0.2)]
+  expect degrees_between(pole_of(points), vec3(0.0, 0.0, 1.0)) < 0.001
+}
+
 test "a flash, or a streak of under a degree, is too short" {
   expect through([(5.0, 5.0)]).shape is :too_short
   expect through([(5.0, 0.0), (5.0, 0.0)]).shape is :too_short

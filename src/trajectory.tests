@@ -27,10 +27,29 @@ test "a meteor's path and the clock's error are recovered, however wrong the clo
 
 test "when each camera sees a part, the path is the whole, and the gap is still the clock's" {
   flight = Flight {}
-  path = path_of(flight.seen(west, from: 0.3), flight.seen(east, 7s, to: 0.7))
+  ((west_from, west_to), (east_from, east_to)) = each(
+    ((0.3, 1.0), (0.0, 0.7)),
+    ((0.0, 0.7), (0.3, 1.0)),
+    ((0.0, 0.5), (0.1, 1.0)),
+    ((0.0, 1.0), (0.4, 0.6)),
+    ((0.4, 0.6), (0.0, 1.0)),
+  )
+
+  path = path_of(
+    flight.seen(west, from: west_from, to: west_to),
+    flight.seen(east, 7s, from: east_from, to: east_to),
+  )
+
   expect km_between(path.begin, flight.begin) < 0.01 and km_between(path.end, flight.end) < 0.01
   expect path.speed_km_s.is_near(35.0, 0.01)
   expect (path.gap - 7s).abs() < 1ms and (path.start - dusk).abs() < 1ms
+}
+
+test "two points make a track" {
+  whole = Flight {}.seen(west)
+  ends = Streak("S", [whole.samples[0], whole.samples[8]])
+  path = path_of(ends, Flight {}.seen(east, 7s, from: 0.3, to: 0.9))
+  expect (path.gap - 7s).abs() < 1ms and path.speed_mismatch < 0.001
 }
 
 // The angle between two lines, whichever way they point.
@@ -163,6 +182,7 @@ test "two meteors at the same moment aren't one" {
   first = flight.seen(west)
   reversed = Flight { begin: flight.end, end: flight.begin }
   expect solve(cameras, first, reversed.seen(east)) == :rejected(:opposite_ways)
+  expect solve(cameras, reversed.seen(west), flight.seen(east)) == :rejected(:opposite_ways)
   expect solve(cameras, first, Flight { speed_km_s: 50.0 }.seen(east))
     == :rejected(:different_speeds)
   expect solve(cameras, flight.seen(west, to: 0.55), flight.seen(east, from: 0.45))

@@ -140,6 +140,12 @@ test "a paired streak isn't listed, and its double is" {
     == ([], [:partner_taken(0)])
 }
 
+test "a double is a duplicate, even if it nearly fits an earlier streak too" {
+  firsts = [Flight {}.seen(west, -800ms), Flight {}.seen(west)]
+  expect reasons(firsts, [Flight {}.seen(east), Flight {}.seen(east, 100ms)]).1
+    == [:partner_taken(1)]
+}
+
 test "a chance coincidence names the other streak, and the test that it failed" {
   later = Flight { start: dusk + 1h, speed_km_s: 60.0 }
   expect reasons([Flight {}.seen(west), Flight { start: dusk + 1h }.seen(west)], [later.seen(east)])

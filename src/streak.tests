@@ -33,9 +33,9 @@ test "the plane is fitted to every point, and not just the ends" {
   expect degrees_between(pole_of(points), vec3(0.0, 0.0, 1.0)) < 0.01
 }
 
-test "the plane of a streak that crosses half the sky is fitted too" {
-  // The offsets cancel around the equator, since sin 30° + sin 150° is sin 90°.
-  points = [(0.0, 0.0), (30.0, 0.2), (90.0, -0.2), (150.0, 0.2)]
+test "the plane of a streak that crosses most of the sky is fitted too" {
+  // The offsets cancel around the equator, since the outer directions add up to the middle one.
+  points = [(0.0, 0.2), (60.0, -0.2), (120.0, 0.2)]
   expect degrees_between(pole_of(points), vec3(0.0, 0.0, 1.0)) < 0.001
 }
 

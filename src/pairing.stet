@@ -83,6 +83,19 @@ pub fn pair(cameras: Cameras, firsts: [Streak], seconds: [Streak], limits: Limit
     }
   }
 
+  // The reasons for unpaired streaks are drawn from these two lists, and rest on these claims.
+  claim every vote in result.votes {
+    0 <= vote.first < firsts.size
+      and 0 <= vote.second < seconds.size
+      and solve(cameras, firsts[vote.first], seconds[vote.second]) is :meteor(path)
+      and is_vote_of(vote, path, limits.max_offset)
+  }
+
+  claim identical(
+    result.candidates,
+    gather_candidates(cameras, firsts, seconds, result.clock, limits.tolerance),
+  )
+
   votes = gather_votes(cameras, firsts, seconds, limits.max_offset)
   estimate = clock.estimate(votes, limits)
   candidates = gather_candidates(cameras, firsts, seconds, estimate, limits.tolerance)

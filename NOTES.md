@@ -33,12 +33,13 @@
   of its length (root mean square), or steps back by more than 0.5°.
 - An unpaired streak gets the first of these reasons that applies:
   1. duplicate: it passed every test, but its partner fits another streak better
-  2. below the horizon, by more than 3°
+  2. below the horizon: all of it is, by more than 3°, going by the corrected clock
   3. aircraft or satellite: it lasts 10 s, or lasts 3 s at under 2° a second
   4. too short, or insect: it's crooked, or faster than 77° a second
   5. mistimed: it overlaps a partner that fits the geometry, but is out by more than the tolerance
   6. too shallow: the planes cross at too small an angle
-  7. clock unknown: there's no correction, and it would fit at some gap, of which the smallest is given
+  7. clock unknown: there's no correction, and it would fit at some gap within `--max-offset`, with
+     speeds within 10%. The smallest such gap is given
   8. too shallow: the path is seen head-on
   9. a coincidence, with the test that it failed, or a partner that can't be checked
   10. one camera only

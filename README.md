@@ -105,14 +105,34 @@ be told from one meteor. That made 5 of 1,415 pairs on a simulated shower's peak
 Proved, of the lists that the report is written from:
 
 - No streak is in two meteors, and each streak that's in none is listed once as unpaired.
-- Every meteor's path was worked out from its own two streaks. It has a height and a speed in the
-  ranges above, and the two cameras' speeds are within 20%. So timing alone never makes a pair.
-- No path's planes cross at less than `--min-angle`.
-- A correction rests on at least `--min-pairs` independent pairs, each with a gap within
-  `--tolerance` of it.
+- Every meteor's path was worked out from its own two streaks, which are both straight. It has a
+  height and a speed in the ranges above. Both cameras saw it fly the same way, over at least a third
+  of the shorter track, at speeds within 20%. So timing alone never makes a pair.
+- Every meteor's timing is within `--tolerance` of the corrected clock, or of the clocks as they are
+  if there's no correction.
+- No path's planes cross at less than `--min-angle`, and neither camera looks within 5° of along it,
+  from ahead or from behind.
+- A correction rests on at least `--min-pairs` independent pairs. Each is two real streaks that pass
+  the geometry, with speeds within 10%. Its gap is its own, and is within `--max-offset`, and within
+  `--tolerance` of the correction.
+- Two streaks that were seen together, and pass the geometry and the timing, are never both left
+  unpaired.
+- A reason that names a streak of the other camera gives what the tests found for those two streaks.
+  "One camera only" is never said of a streak that was seen together with one of the other's.
 
-Those proofs are about the heights, speeds, angles and gaps as the program computes them. That it
-computes them rightly is only tested, against published values and against simulated nights whose
-truth is known. Also only tested: that real pairs and the real clock error are found, that chance
-seldom yields a correction, the other tests of geometry, the reasons, reading the files and writing
-the report. It hasn't been tried on real cameras' data.
+The proofs stop at the heights, speeds, angles and gaps as the program computes them, and at its
+word on which streaks are straight and which were seen together. They cover a run that finishes, and
+don't rule out a panic. These are only tested:
+
+- That it computes those things rightly. They're compared with published values, with generated
+  flights, and with simulated nights whose truth is known.
+- That the real clock error and the real pairs are found, that the closer of two rivals wins, and
+  that chance seldom yields a correction. So are the limit on drift, and the count for the next
+  best gap.
+- That a path doesn't climb, and that sight lines meet in front of the cameras and above the horizon.
+- The reasons that go by a streak's looks, and which reason is given when several apply.
+- Reading the files and the options, and writing the report. On generated nights, each streak in the
+  files has to appear in the report just once.
+
+The ranges of the options and of a file's numbers are checked on every run. It hasn't been tried on
+real cameras' data.

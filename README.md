@@ -106,8 +106,8 @@ Proved, of the lists that the report is written from:
 
 - No streak is in two meteors, and each streak that's in none is listed once as unpaired.
 - Every meteor's path was worked out from its own two streaks, which are both straight. It has a
-  height and a speed in the ranges above. Both cameras saw it fly the same way, over at least a third
-  of the shorter track, at speeds within 20%. So timing alone never makes a pair.
+  height and a speed in the ranges above. Both cameras saw it fly the same way, over at least a
+  third of the shorter track, at speeds within 20%. So timing alone never makes a pair.
 - Every meteor's timing is within `--tolerance` of the corrected clock, or of the clocks as they are
   if there's no correction.
 - No path's planes cross at less than `--min-angle`, and neither camera looks within 5° of along it,
@@ -127,9 +127,9 @@ don't rule out a panic. These are only tested:
 - That it computes those things rightly. They're compared with published values, with generated
   flights, and with simulated nights whose truth is known.
 - That the real clock error and the real pairs are found, that the closer of two rivals wins, and
-  that chance seldom yields a correction. So are the limit on drift, and the count for the next
-  best gap.
-- That a path doesn't climb, and that sight lines meet in front of the cameras and above the horizon.
+  that chance seldom yields a correction.
+- The limit on drift, and the count for the next best gap.
+- That a path doesn't climb, and that sight lines meet in front of the cameras, above the horizon.
 - The reasons that go by a streak's looks, and which reason is given when several apply.
 - Reading the files and the options, and writing the report. On generated nights, each streak in the
   files has to appear in the report just once.

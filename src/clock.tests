@@ -73,6 +73,17 @@ test "a stray gap just below the true one doesn't hide it" {
   expect estimate(votes, steady) is :corrected(fit, 1) and fit.line.at(dusk) == 42s
 }
 
+test "a stray gap near four true ones doesn't cost the night its correction" {
+  true_pairs = [(153m, 41150ms), (256m, 40580ms), (363m, 39980ms), (370m, 39940ms)]
+  found = estimate(votes_of([(12m, 39380ms)] + true_pairs), Limits { ..usual, min_pairs: 4 })
+  expect found is :corrected(fit, 1) and fit.support.map(vote => vote.first) == [1, 2, 3, 4]
+}
+
+test "four pairs that agree are enough, though the line that's closest to them leaves one out" {
+  votes = votes_of([(0h, 42400ms), (1h, 41600ms), (2h, 42400ms), (3h, 42400ms)])
+  expect estimate(votes, Limits { ..usual, min_pairs: 4 }) is :corrected(_, 0)
+}
+
 test "with no correction, there's no error by either clock" {
   found = each(Estimate.too_few(2), :unclear(6, 4))
   expect found.error_at(dusk) == 0s and found.error_at_reading(dusk) == 0s

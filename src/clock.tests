@@ -106,6 +106,35 @@ test "a drifting clock is followed through jitter and chance pairs" (
   expect (found.error_at(dusk + 10h) - 4s * Int(offset) - 140ms * Int(drift)).abs() < 250ms
 }
 
+// Pairs at random times in 7 hours. The true ones are within 330 ms of a line that drifts by up to
+// 2 s an hour, and the strays are within 3 s of it.
+fn thin_night(true_pairs: Int, strays: Int, edit rng: random.Rng) -> List<Vote> {
+  hourly_drift = 1ms * rng.between(-2000, 2000)
+  jitter_ms = rng.between(1, 330)
+  var points = List<(Duration, Duration)>()
+  for i in 0..(true_pairs + strays) {
+    minutes = rng.below(42) * 10 + i
+    reach_ms = if i < true_pairs { jitter_ms } else { 3000 }
+    miss = 1ms * rng.between(-reach_ms, reach_ms)
+    points.push((1m * minutes, 42s + hourly_drift * minutes / 60 + miss))
+  }
+
+  votes_of(points)
+}
+
+test "enough true pairs get a correction, unless there are enough strays to rival them" (
+  seed: u16,
+) {
+  var rng = random.new(seed)
+  for _ in 0..100 {
+    true_pairs = 4 + rng.below(3)
+    strays = rng.below(4)
+    found = estimate(thin_night(true_pairs, strays, edit rng), Limits { ..usual, min_pairs: 4 })
+    expect found is not :too_few(_)
+    if true_pairs > 2 * strays { expect found is :corrected(..) }
+  }
+}
+
 test "chance pairs that line up on a crowded night correct nothing" {
   expect estimate_of(scattered(1000, each(0..5))) is :unclear(..)
 }

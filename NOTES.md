@@ -26,6 +26,9 @@
 - The correction is one straight line, and is extended past the first and last pairs. If a clock was
   reset in the night, at most one part of the night is paired. The report says to split the night
   if the other part has at least the minimum number of pairs.
+- The correction is the line that's closest to its pairs, even if that leaves one out. If the rest
+  are then too few, it's a line that keeps them all. Of two groups with as many pairs, the
+  straighter wins.
 - A meteor that both cameras recorded in two pieces is listed as two meteors.
 - One mistake in a file stops the run. Two rows of one streak with the same time are a mistake, and
   so is an elevation outside -500 to 9,000 m.

@@ -91,9 +91,11 @@ option or a file that can't be read, and with 3 if the report couldn't be writte
   over at least a third of the shorter track, at speeds within 20% of each other. It has to begin
   60 to 160 km up, end 15 to 160 km up, climb no more than 5°, and average 9 to 80 km/s.
 - **The clock.** Each pair that passes those tests, with speeds within 10%, votes for its time gap.
-  The correction is the offset and steady drift that the most independent pairs agree on. Pairs are
-  independent if they share no streak and are at least 10 s apart. It needs `--min-pairs` of them,
-  and more than twice as many as the next best gap. Otherwise the clocks are used as they are.
+  The correction is an offset and a steady drift, fitted to the largest group of independent pairs
+  that agree. Pairs are independent if they share no streak and are at least 10 s apart. It needs
+  `--min-pairs` of them, and more than twice as many as the next best gap. Otherwise the clocks are
+  used as they are. Pairs that are over two thirds of `--tolerance` from the true error may be
+  missed, so allow half as much again as the cameras' timing can be out.
 - **Pairs.** Streaks that pass the geometry and agree with the clock are paired, closest first.
 
 Two meteors of one shower that fly side by side at one moment, each seen by only one camera, can't

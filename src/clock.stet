@@ -14,6 +14,9 @@ pub data Limits {
   min_pairs: MinPairs,
 }
 
+// The fastest drift, in seconds a second.
+fn Limits.steepest(self) -> F64 { @max_drift / 3600.0 }
+
 // Two streaks, by their positions in their stations, that would be one meteor if the second clock
 // was `gap` ahead when the first read `time`.
 pub data Vote { first: Int, second: Int, time: Moment, gap: Duration }
@@ -85,27 +88,42 @@ pub fn estimate(votes: [Vote], limits: Limits) -> Estimate {
   claim if result is :corrected(fit, rival) { fit.support.size > 2 * rival }
   claim if result is :too_few(pairs) { pairs < limits.min_pairs }
 
-  best = best_fit(votes, limits)
+  // The closest line may drop the very pair that the correction needs.
+  closest = estimate_by(:closest, votes, limits)
+  if closest is :corrected(..) { closest } else { estimate_by(:middle, votes, limits) }
+}
+
+// How a line is drawn through a band of votes. The closest line is nearer the truth, but may leave
+// some of them out. The band's middle keeps them all, but chance votes at its edge pull it aside.
+type Placing = closest | middle
+
+inline fn estimate_by(placing: Placing, votes: [Vote], limits: Limits) -> Estimate {
+  best = best_fit(placing, votes, limits)
   pairs = best.support.size
   if pairs < limits.min_pairs { return :too_few(pairs) }
 
   // On a crowded night, a few chance pairs always line up. The best line through the other votes
   // shows how many. It also catches a clock that was reset partway through the night.
   others = votes.filter(vote => not vote.agrees_with(best.line, limits.tolerance))
-  rival = best_fit(others, limits).support.size
+  rival = best_fit(placing, others, limits).support.size
   if pairs <= 2 * rival { :unclear(pairs, rival) } else { :corrected(best, rival) }
 }
 
-fn best_fit(votes: [Vote], limits: Limits) -> Fit {
+fn best_fit(placing: Placing, votes: [Vote], limits: Limits) -> Fit {
   claim are_independent(result.support)
   claim every vote in result.support {
     votes.has(vote) and vote.agrees_with(result.line, limits.tolerance)
   }
 
-  // The band is only roughly placed, so the line is fitted again to the votes that it then takes
-  // in.
-  rough = least_squares(fullest_band(votes, limits), limits)
-  line = least_squares(support_for(rough, votes, limits.tolerance), limits)
+  var line = fullest_band(votes, limits)
+  if placing == :closest {
+    // The band is only roughly placed, so the line is fitted again to the votes that it then takes
+    // in.
+    for _ in 0..2 {
+      line = least_squares(support_for(line, votes, limits.tolerance), limits)
+    }
+  }
+
   Fit { line, support: support_for(line, votes, limits.tolerance) }
 }
 
@@ -143,13 +161,14 @@ fn independent(votes: [Vote]) -> List<Vote> {
 // A vote, and its gap in seconds once a trial drift is taken out.
 data Levelled { seconds: F64, vote: Vote }
 
-// Tries each drift, and slides a band that's two tolerances wide across the gaps. Returns the most
-// independent votes that it finds in one band.
-fn fullest_band(votes: [Vote], limits: Limits) -> List<Vote> {
-  start = votes.map(vote => vote.time).min() else return []
-  end = votes.map(vote => vote.time).max() else return []
+// Tries each drift, and slides a band that's two tolerances wide across the gaps. Returns the
+// middle of the band that has the most independent votes. Of two with as many, the straighter wins.
+fn fullest_band(votes: [Vote], limits: Limits) -> ErrorLine {
+  start = votes.map(vote => vote.time).min() else return no_error
+  end = votes.map(vote => vote.time).max() else return no_error
   tolerance = limits.tolerance.float_seconds()
-  var best = List<Vote>(), levelled = votes.map(vote => Levelled { seconds: 0.0, vote })
+  var best = no_error, most = 0, least_scatter = 0.0
+  var levelled = votes.map(vote => Levelled { seconds: 0.0, vote })
   for drift in trial_drifts(end - start, limits) {
     for edit each in levelled {
       each.seconds =
@@ -164,14 +183,26 @@ fn fullest_band(votes: [Vote], limits: Limits) -> List<Vote> {
       }
 
       // Trying every band of a dense cluster would take quadratic time, and find little more.
-      if past - from <= best.size or lowest.seconds < last_tried + tolerance / 8.0 { continue }
+      if past - from < most or lowest.seconds < last_tried + tolerance / 8.0 { continue }
       last_tried = lowest.seconds
       found = independent(levelled[from..past].map(each => each.vote))
-      if found.size > best.size { best = found }
+      scatter = scatter_of(found, limits)
+      if found.size > most or (found.size == most and scatter < least_scatter) {
+        middle = (lowest.seconds + levelled[past - 1].seconds) / 2.0
+        best = ErrorLine { time: start, offset_seconds: middle, drift }
+        most = found.size
+        least_scatter = scatter
+      }
     }
   }
 
   best
+}
+
+// The sum of the squares of the votes' misses from the line that's closest to them.
+fn scatter_of(votes: [Vote], limits: Limits) -> F64 {
+  line = least_squares(votes, limits)
+  votes.sum(vote => (vote.gap - line.at(vote.time)).float_seconds().powi(2))
 }
 
 // Returns drifts that differ by one tolerance over the span, gentlest first so that it wins a tie.
@@ -180,11 +211,11 @@ fn trial_drifts(span: Duration, limits: Limits) -> List<F64> {
   tolerance = limits.tolerance.float_seconds()
 
   // The error stays within `max_offset` either way, which bounds the work however long the span is.
-  most_change = min(limits.max_drift / 3600.0 * seconds, 2.0 * limits.max_offset.float_seconds())
+  most_change = min(limits.steepest() * seconds, 2.0 * limits.max_offset.float_seconds())
   steps = (most_change / tolerance).round().to_int() else panic("the change is limited")
   var drifts: List<F64> = [0.0]
   for step in 1..=steps {
-    drift = F64(step) * tolerance / seconds
+    drift = min(F64(step) * tolerance / seconds, limits.steepest())
     drifts.extend([drift, -drift])
   }
 
@@ -199,7 +230,7 @@ fn least_squares(votes: [Vote], limits: Limits) -> ErrorLine {
   mean_gap = points.sum(((_, gap)) => gap) / F64(points.size)
   spread = points.sum(((time, _)) => (time - mean_time).powi(2))
   rise = points.sum(((time, gap)) => (time - mean_time) * (gap - mean_gap))
-  steepest = limits.max_drift / 3600.0
+  steepest = limits.steepest()
   drift = if spread > 0.0 { (rise / spread).clamp(-steepest, steepest) } else { 0.0 }
   ErrorLine { time: origin, offset_seconds: mean_gap - drift * mean_time, drift }
 }

@@ -178,6 +178,22 @@ test "a clock that was reset is pointed out" with scenarios {
   })
 }
 
+test "a drift that's just beyond the limit isn't passed off as measured" with scenarios {
+  with_tool(() => {
+    write_meteors(List.filled_by(7, i => 42s + 2200ms * i))
+    expect prints("", "Drift: +2.00 s an hour") and prints("", "raise --max-drift")
+  })
+}
+
+test "a clock that's an hour out isn't just put down to a reset" with scenarios {
+  with_tool(() => {
+    // These are 20 minutes and a few seconds apart, so that unrelated ones make chance pairs.
+    flights = List.filled_by(16, i => Flight { start: dusk + 20m * i + 30s * (i % 2) })
+    write_night(flights, flights, 1h)
+    expect prints("", "Neither stands out") and prints("", "raise --max-offset")
+  })
+}
+
 test "each option takes effect" with scenarios {
   with_tool(() => {
     write_meteors([42s, 43s, 44s, 45s])

@@ -194,6 +194,39 @@ test "a clock that's an hour out isn't just put down to a reset" with scenarios 
   })
 }
 
+// Ten meteors in 6 hours, each at its own speed. A busy night also has two gaps that each recur
+// four times by chance.
+fn write_drifting_night(offset: Duration, hourly_drift: Duration, is_busy: Bool) {
+  var west = cloudy_night("West", "141"), east = cloudy_night("East", "142")
+  for i in 0..if is_busy { 18 } else { 10 } {
+    flight = Flight { start: dusk + 40m * i, speed_km_s: 12.0 * (1.2).powi(i % 10) }
+    error = if i < 10 { offset + hourly_drift * i * 2 / 3 } else { 100s + 100s * (i % 2) }
+    west.add(rows_of(flight.seen(sky.west, name: "W{i}")))
+    east.add(rows_of(flight.seen(sky.east, error, "E{i}")))
+  }
+
+  write_file("west", west)
+  write_file("east", east)
+}
+
+test "the report names each option whose limit the clock is beyond, and none if all is well" (
+  minutes: i8,
+  drift: i8,
+  is_busy: Bool,
+) with scenarios {
+  offset = 1m * Int(minutes) + 15s
+  hourly_drift = 70ms * Int(drift)
+  with_tool(() => {
+    write_drifting_night(offset, hourly_drift, is_busy)
+    report = run_command("west east").stdout
+    if offset.abs() > 10m { expect report.contains("raise --max-offset") }
+    if hourly_drift.abs() > 2s { expect report.contains("raise --max-drift") }
+    if offset.abs() <= 10m and hourly_drift.abs() <= 2s {
+      expect report.contains("Shared meteors: 10") and not report.contains("raise")
+    }
+  })
+}
+
 test "each option takes effect" with scenarios {
   with_tool(() => {
     write_meteors([42s, 43s, 44s, 45s])

@@ -26,6 +26,8 @@
 - The correction is one straight line, and is extended past the first and last pairs. If a clock was
   reset in the night, at most one part of the night is paired. The report says to split the night
   if the other part has at least the minimum number of pairs.
+- With no correction, the report suggests raising `--max-offset` and `--max-drift`. With one, it
+  suggests raising `--max-drift` if the pairs drift that fast, since the drift shown stops there.
 - The correction is the line that's closest to its pairs, even if that leaves one out. If the rest
   are then too few, it's a line that keeps them all. Of two groups with as many pairs, the
   straighter wins.

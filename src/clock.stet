@@ -59,6 +59,11 @@ pub fn Estimate.error_at_reading(self, reading: Moment) -> Duration {
     else panic("the drift is limited")
 }
 
+// Whether the pairs drift as fast as the limit allows, so that the real drift may be faster.
+pub fn Fit.is_at_drift_limit(self, limits: Limits) -> Bool {
+  least_squares(@support, limits).drift.abs() >= limits.steepest()
+}
+
 fn Vote.agrees_with(self, line: ErrorLine, tolerance: Duration) -> Bool {
   (@gap - line.at(@time)).abs() <= tolerance
 }

@@ -63,6 +63,7 @@ test "a cloudy night is not an error" with scenarios {
         Clock: not corrected, so both are taken as they are
           Independent pairs that agree: 0. A correction needs 4.
           If the clocks may be over 600s apart, raise --max-offset.
+          If the drift may be over 2 s an hour, raise --max-drift.
 
         Shared meteors: 0
 

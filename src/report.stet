@@ -40,16 +40,29 @@ fn clock_section(first: Station, second: Station, estimate: Estimate, limits: Li
       fit, rival,
     ) => "Clock: {safe(second.name)} is corrected to match {safe(first.name)}\n"
       + correction_lines(fit)
+      + (if fit.is_at_drift_limit(limits) { drift_advice(limits) } else { "" })
       + "  Independent pairs that agree: {fit.support.size}. On the next best gap: {rival}.\n"
       + if rival >= limits.min_pairs { reset_advice } else { "" }
     :too_few(pairs) => "Clock: not corrected, so both are taken as they are\n"
       + "  Independent pairs that agree: {pairs}. A correction needs {limits.min_pairs}.\n"
-      + "  If the clocks may be over {limits.max_offset} apart, raise --max-offset.\n"
+      + limits_advice(limits)
     :unclear(pairs, rival) => "Clock: not corrected, so both are taken as they are\n"
       + "  Independent pairs that agree: {pairs}. On the next best gap: {rival}.\n"
       + "  Neither stands out, so they may be chance.\n"
+      + limits_advice(limits)
       + reset_advice
   }
+}
+
+// A clock that's beyond either limit leaves too few pairs on a quiet night, and only chance ones on
+// a busy night.
+fn limits_advice(limits: Limits) -> Text {
+  "  If the clocks may be over {limits.max_offset} apart, raise --max-offset.\n"
+    + drift_advice(limits)
+}
+
+fn drift_advice(limits: Limits) -> Text {
+  "  If the drift may be over {limits.max_drift} s an hour, raise --max-drift.\n"
 }
 
 // Gives the error at the first and last pairs, since it's only measured between them.

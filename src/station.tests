@@ -51,6 +51,11 @@ test "comments, other columns, spaces, capitals, CR LF and a byte-order mark are
     == parse(top + "A1,2026-12-14T15:10:00Z,100,-20").streaks
 }
 
+test "other columns are ignored even if two have one name" {
+  file = headings + "streak,time,ra,error,dec,error\nA1,2026-12-14T15:10:00Z,100,0.02,-20,0.03\n"
+  expect problem_with(file) == "none"
+}
+
 test "a mistake in the headings is named" {
   expect problem_with("") == "there's no \"# station: ...\" line above the table"
   expect problem_with(top.replace("-34.2", "34S"))

@@ -56,6 +56,34 @@ test "other columns are ignored even if two have one name" {
   expect problem_with(file) == "none"
 }
 
+table Extra | heading: Str {
+  blank     | ""
+  error     | "error"
+  capitals  | " ERROR"
+  ra_error  | "ra_error"
+  dec_again | " Dec"
+}
+
+test "columns added anywhere change nothing, unless they repeat one that's used" (
+  extras: List<(Extra, u8)>,
+) {
+  var names: List<Text> = ["streak", "time", "ra", "dec"]
+  var cells: List<Text> = ["A1", "2026-12-14T15:10:00Z", "100", "-20"]
+  plain = parse("{top}{cells.join(",")}")
+  for (extra, position) in extras {
+    at = Int(position) % (names.size + 1)
+    names.insert(at, extra.heading)
+    cells.insert(at, "7")
+  }
+
+  file = "{headings}{names.join(",")}\n{cells.join(",")}\n"
+  if extras.any(((extra, _)) => extra == :dec_again) {
+    expect problem_with(file) == "line 5: two columns have the same name"
+  } else {
+    expect problem_with(file) == "none" and parse(file) == plain
+  }
+}
+
 test "a mistake in the headings is named" {
   expect problem_with("") == "there's no \"# station: ...\" line above the table"
   expect problem_with(top.replace("-34.2", "34S"))

@@ -83,16 +83,23 @@ fn number_for(headings: [Heading], number: Number) -> F64 {
 }
 
 fn read_rows(text: Str) -> Map<Text, List<Row>> {
-  var reader = csv.named_reader(text, ',')
-  reader.rename_columns(name => name.trim().lower_ascii())
-  streak_column = column_of(reader.names, "streak")
-  time_column = column_of(reader.names, "time")
-  ra_column = column_of(reader.names, "ra")
-  dec_column = column_of(reader.names, "dec")
+  // csv.named_reader would refuse a repeated name, even among the columns that are ignored.
+  var reader = csv.reader(text, ',')
+  names: List<Text> = if reader.next() {
+    reader.row.map(name => name.trim().lower_ascii())
+  } else {
+    []
+  }
+
+  streak_column = column_of(names, "streak", reader.line)
+  time_column = column_of(names, "time", reader.line)
+  ra_column = column_of(names, "ra", reader.line)
+  dec_column = column_of(names, "dec", reader.line)
 
   var rows = Map<Text, List<Row>>()
   while reader.next() {
     line = reader.line
+    if reader.row.size != names.size { fail csv.ParseError { line, kind: :wrong_cell_count } }
     name = reader.row[streak_column].trim()
     if name.is_empty() { fail BadFile { line, problem: "the streak has no name" } }
     when = time.parse(reader.row[time_column].trim())
@@ -109,7 +116,8 @@ fn read_rows(text: Str) -> Map<Text, List<Row>> {
   rows
 }
 
-fn column_of(names: [Text], name: Str) -> Int {
+fn column_of(names: [Text], name: Str, line: Size) -> Int {
+  if names.count(each => each == name) > 1 { fail csv.ParseError { line, kind: :duplicate_column } }
   names.find_where(each => each == name)
     else fail BadFile { line: none, problem: "the table has no {name} column" }
 }

@@ -124,7 +124,8 @@ test "a mistake in a row is named, with its line" {
   expect problem_with(with_row.replace("-20", "-91"))
     == "line 6: dec must be a number from -90 to 90"
   expect problem_with(with_row.replace("A,", " ,")) == "line 6: the streak has no name"
-  expect problem_with(with_row + "A,1\n").starts_with("line 7: ")
+  expect problem_with(with_row + each("A,1\n", "B,2026-12-14T15:10:00Z,100,5,-20,5\n"))
+    == "line 7: a row has a different number of cells than the header"
   expect problem_with(with_row + row)
     == "line 7: this streak already has a row for this time, on line 6"
 }

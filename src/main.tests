@@ -196,12 +196,13 @@ test "a clock that's an hour out isn't just put down to a reset" with scenarios 
 }
 
 // Ten meteors in 6 hours, each at its own speed. A busy night also has two gaps that each recur
-// four times by chance.
+// four times by chance. They're 45 s past a minute, which a clock that starts 15 s past one can't
+// reach within the limit on drift.
 fn write_drifting_night(offset: Duration, hourly_drift: Duration, is_busy: Bool) {
   var west = cloudy_night("West", "141"), east = cloudy_night("East", "142")
   for i in 0..if is_busy { 18 } else { 10 } {
     flight = Flight { start: dusk + 40m * i, speed_km_s: 12.0 * (1.2).powi(i % 10) }
-    error = if i < 10 { offset + hourly_drift * i * 2 / 3 } else { 100s + 100s * (i % 2) }
+    error = if i < 10 { offset + hourly_drift * i * 2 / 3 } else { 105s + 2m * (i % 2) }
     west.add(rows_of(flight.seen(sky.west, name: "W{i}")))
     east.add(rows_of(flight.seen(sky.east, error, "E{i}")))
   }

@@ -4,10 +4,27 @@
 - **Which frame do the stations share?** The spec doesn't say. We take right ascension and
   declination for J2000, measured against the stars in the picture, so a wrong clock doesn't spoil
   a direction. Directions that were worked out from a fixed mount and the wrong clock would be off
-  by a degree for each four minutes of error, and aren't corrected.
+  by a degree for each four minutes of error, and aren't corrected. At 9 minutes that moves paths by
+  up to 11 km, with no warning. An option could say that a file's directions are of that kind.
 - **Which clock is off?** Time gaps can't tell. The first file's clock is trusted, and the second's
-  is corrected.
+  is corrected. If the wrong one is named first, paths move with no warning: by up to 2 km at 42 s
+  and 24 km at 9 minutes. At 30 minutes, the true pairs are lost. The geometry could be tried both
+  ways, to warn of a large error in the first clock.
 - **What if too few pairs support a correction?** We use both clocks as they are, and say so.
+  If they're really far apart, the only meteors listed are chance pairs (3 on a shower's peak), and
+  a true pair's streaks may be called "one camera only". We could list no meteors instead, but would
+  then lose those of a quiet night with two good clocks.
+- **How far should a correction reach?** We extend its line over the whole night. If all its pairs
+  came in ten minutes, its drift is mostly noise. A meteor five hours later, whose speeds are too
+  far apart to vote, was then lost on 72 of 100 simulated nights with perfect clocks. We could take
+  the drift as zero unless the pairs show one.
+- **When should the report suspect a reset?** We do if the next best gap has `--min-pairs` pairs. So
+  it's suggested on any shower's peak, where chance gives that many. And three meteors after a real
+  reset are called "one camera only", with no advice. We could compare with what chance would give.
+- **Are two pieces of a meteor one meteor?** If both cameras recorded it in two pieces, we list two
+  meteors, so a count comes out high. We could join pieces that lie on one path.
+- **Must a file end with a line break?** We say no, as CSV does. So a file that's cut inside its last
+  number is read with a wrong direction, which can cost a thin night its correction.
 - **Is a pair with shallow geometry a shared meteor?** We say no, since only its timing would vouch
   for it. Both streaks are listed as unpaired, with that reason.
 - **What's plausible, shallow or enough?** The spec gives no numbers. README.md has ours.
@@ -31,9 +48,9 @@
 - The correction is the line that's closest to its pairs, even if that leaves one out. If the rest
   are then too few, it's a line that keeps them all. Of two groups with as many pairs, the
   straighter wins.
-- A meteor that both cameras recorded in two pieces is listed as two meteors.
 - One mistake in a file stops the run. Two rows of one streak with the same time are a mistake, and
-  so is an elevation outside -500 to 9,000 m.
+  so are an elevation outside -500 to 9,000 m and two columns for one of `streak`, `time`, `ra` and
+  `dec`.
 - A streak is crooked, and can't be paired, if it strays from its plane by more than 0.1° plus 0.5%
   of its length (root mean square), or steps back by more than 0.5°.
 - An unpaired streak gets the first of these reasons that applies:

@@ -99,8 +99,9 @@ option or a file that can't be read, and with 3 if the report couldn't be writte
 - **Pairs.** Streaks that pass the geometry and agree with the clock are paired, closest first.
 
 Two meteors of one shower that fly side by side at one moment, each seen by only one camera, can't
-be told from one meteor. That made 5 of 1,415 pairs on a simulated shower's peak. Such a night, with
-3,000 streaks at each station, takes about a second, and one with 20,000 takes about a minute.
+be told from one meteor. That made 5 of 1,415 pairs on a simulated shower's peak, and 86 of 9,413 on
+a night with 20,000 streaks at each station. Far more rarely, two unrelated meteors pass too. The
+peak, with 3,000 streaks at each station, takes about a second, and 20,000 take up to a minute.
 
 ## What's proved, and what's tested
 
@@ -122,6 +123,9 @@ Proved, of the lists that the report is written from:
 - A reason that names a streak of the other camera gives what the tests found for those two streaks.
   "One camera only" is never said of a streak that was seen together with one of the other's.
 
+"Seen together" means that two streaks overlap in time, give or take `--tolerance`, by the corrected
+clock. If the clock's error wasn't found, a meteor that both cameras saw can still be missed.
+
 The proofs stop at the heights, speeds, angles and gaps as the program computes them, and at its
 word on which streaks are straight and which were seen together. They cover a run that finishes, and
 don't rule out a panic. These are only tested:
@@ -133,6 +137,7 @@ don't rule out a panic. These are only tested:
 - The limit on drift, and the count for the next best gap.
 - That a path doesn't climb, and that sight lines meet in front of the cameras, above the horizon.
 - The reasons that go by a streak's looks, and which reason is given when several apply.
+- That the report names the option to raise when the clock is beyond its limit.
 - Reading the files and the options, and writing the report. On generated nights, each streak in the
   files has to appear in the report just once.
 

@@ -52,6 +52,25 @@ fn with_tool(scene: fn()) {
   })
 }
 
+// Each folder in golden/ has two stations' files, and the whole report on them.
+const golden = embed "golden/"
+
+fn golden_file(night: Str, name: Str) -> Text {
+  for (path, bytes) in golden {
+    if path == "{night}/{name}" { return bytes.utf8_lossy() }
+  }
+
+  panic("that's a golden file")
+}
+
+fn expect_golden_report(night: Str) {
+  with_tool(() => {
+    for name in ["alpha.csv", "beta.csv"] { write_file("./{name}", golden_file(night, name)) }
+    expect run_command("alpha.csv beta.csv")
+      == CommandResult { stdout: golden_file(night, "report.txt") }
+  })
+}
+
 test "a cloudy night is not an error" with scenarios {
   with_tool(() => {
     expect run_command("west east") == CommandResult {
@@ -167,6 +186,38 @@ test "the report lists every streak once, and pairs just the meteors that both c
 }
 
 fn number_in(name: Str) -> Int { name[1..].to_int() else panic("that's a streak's name") }
+
+test "with a clock that's an hour out, guesses don't read as facts" with scenarios {
+  expect_golden_report("an_hour_ahead")
+}
+
+// How the eastern clock timed a meteor. One that's far out looks as if only one camera saw it.
+table Timing | error: Duration {
+  right      | 0s
+  ahead      | 42s
+  far_out    | 20m
+}
+
+type Timings = List<Timing> where it.size <= 10
+
+test "a report says that its findings depend on the clocks just when there's no correction" (
+  timings: Timings,
+) with scenarios {
+  with_tool(() => {
+    write_meteors(timings.map(timing => timing.error))
+    report = run_command("west east --min-pairs 2").stdout
+    is_unchecked = not report.contains("is corrected to match")
+    lines = report.lines()
+    heading = lines.find_where(line => line.starts_with("Shared meteors:")) else panic("it's there")
+    expect (lines[heading + 1]
+        == "  The clocks are unchecked, so any of these may be a chance pair.")
+      == (is_unchecked and report.contains(" + "))
+
+    for line in lines.filter(each => each.contains("one camera only")) {
+      expect line.ends_with(if is_unchecked { "then, if the clocks agree" } else { "then" })
+    }
+  })
+}
 
 test "a clock that was reset is pointed out" with scenarios {
   with_tool(() => {

@@ -10,10 +10,6 @@
   is corrected. If the wrong one is named first, paths move with no warning: by up to 2 km at 42 s
   and 24 km at 9 minutes. At 30 minutes, the true pairs are lost. The geometry could be tried both
   ways, to warn of a large error in the first clock.
-- **What if too few pairs support a correction?** We use both clocks as they are, and say so.
-  If they're really far apart, the only meteors listed are chance pairs (3 on a shower's peak), and
-  a true pair's streaks may be called "one camera only". We could list no meteors instead, but would
-  then lose those of a quiet night with two good clocks.
 - **How far should a correction reach?** We extend its line over the whole night. If all its pairs
   came in ten minutes, its drift is mostly noise. A meteor five hours later, whose speeds are too
   far apart to vote, was then lost on 72 of 100 simulated nights with perfect clocks. We could take
@@ -36,6 +32,8 @@
 3. No path is reported when the view is too shallow to trust.
 4. A clock is never corrected on fewer than the minimum number of independent pairs.
 5. No streak goes missing: each is in a meteor, or is listed once with a reason.
+6. A report with no correction never lists a meteor, or says "one camera only", without saying that
+   it depends on the clocks.
 
 ## Other rules that a user would notice
 - A meteor's time goes by the first clock. An unpaired streak's goes by its own, as in its file.

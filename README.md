@@ -96,7 +96,9 @@ option or a file that can't be read, and with 3 if the report couldn't be writte
   `--min-pairs` of them, and more than twice as many as the next best gap. Otherwise the clocks are
   used as they are. Pairs that are over two thirds of `--tolerance` from the true error may be
   missed, so allow half as much again as the cameras' timing can be out.
-- **Pairs.** Streaks that pass the geometry and agree with the clock are paired, closest first.
+- **Pairs.** Streaks that pass the geometry and agree with the clock are paired, closest first. With
+  no correction, the report says that any meteor may be a chance pair, and that "one camera only"
+  holds only if the clocks agree.
 
 Two meteors of one shower that fly side by side at one moment, each seen by only one camera, can't
 be told from one meteor. That made 5 of 1,415 pairs on a simulated shower's peak, and 86 of 9,413 on
@@ -138,6 +140,7 @@ don't rule out a panic. These are only tested:
 - That a path doesn't climb, and that sight lines meet in front of the cameras, above the horizon.
 - The reasons that go by a streak's looks, and which reason is given when several apply.
 - That the report names the option to raise when the clock is beyond its limit.
+- That a report with no correction says what depends on the clocks.
 - Reading the files and the options, and writing the report. On generated nights, each streak in the
   files has to appear in the report just once.
 

@@ -223,7 +223,8 @@ test "a clock that was reset is pointed out" with scenarios {
   with_tool(() => {
     write_meteors([42s, 42s, 42s, 42s, 0s, 0s, 0s, 0s])
     expect prints("", "agree: 4. On the next best gap: 4.\n  Neither stands out")
-    expect prints("", "Shared meteors: 4\n  W4 + E4")
+    expect prints("", "Shared meteors: 4\n  The clocks are unchecked")
+    expect prints("", "may be a chance pair.\n  W4 + E4")
 
     write_meteors(List.filled_by(13, i => if i < 9 { 42s } else { 0s }))
     expect prints("", "agree: 9. On the next best gap: 4.\n  If a clock was reset")

@@ -4,18 +4,20 @@ import time
 import unicode
 import ./clock { Estimate, Fit, Limits }
 import ./earth { Place }
-import ./pairing { Meteor, Pairing }
+import ./pairing { Pairing }
 import ./station { Station }
 import ./trajectory { Rejection }
 import ./unpaired { Reason, Unpaired }
 
 pub fn text(first: Station, second: Station, found: Pairing, limits: Limits) -> Text {
+  first_unpaired = unpaired.list(:first, first, found, limits.tolerance)
+  second_unpaired = unpaired.list(:second, second, found, limits.tolerance)
   sections = [
     stations_section(first, second),
     clock_section(first, second, found.clock, limits),
-    meteors_section(first, second, found.meteors),
-    unpaired_section(first, second, unpaired.list(:first, first, found, limits.tolerance)),
-    unpaired_section(second, first, unpaired.list(:second, second, found, limits.tolerance)),
+    meteors_section(first, second, found),
+    unpaired_section(first, second, first_unpaired, found.clock),
+    unpaired_section(second, first, second_unpaired, found.clock),
   ]
 
   sections.join("\n")
@@ -78,9 +80,13 @@ fn error_text(error: Duration) -> Text {
   "{seconds_text(error.abs())} {if error < 0s { "behind" } else { "ahead" }}"
 }
 
-fn meteors_section(first: Station, second: Station, meteors: [Meteor]) -> Text {
-  var section = "Shared meteors: {meteors.size}\n"
-  for meteor in meteors {
+fn meteors_section(first: Station, second: Station, found: Pairing) -> Text {
+  var section = "Shared meteors: {found.meteors.size}\n"
+  if found.clock is not :corrected(..) and not found.meteors.is_empty() {
+    section.add("  The clocks are unchecked, so any of these may be a chance pair.\n")
+  }
+
+  for meteor in found.meteors {
     path = meteor.path
     names = "{safe(first.streaks[meteor.first].name)} + {safe(second.streaks[meteor.second].name)}"
     section.add("  {names} at {time.format_ms(path.start)}\n")
@@ -93,17 +99,18 @@ fn meteors_section(first: Station, second: Station, meteors: [Meteor]) -> Text {
   section
 }
 
-fn unpaired_section(own: Station, other: Station, entries: [Unpaired]) -> Text {
+fn unpaired_section(own: Station, other: Station, entries: [Unpaired], estimate: Estimate) -> Text {
   var rows = List<List<Text>>()
   for entry in entries {
     streak = own.streaks[entry.streak]
-    rows.push(["  {streak.name}", time.format_ms(streak.start()), reason_text(entry.reason, other)])
+    reason = reason_text(entry.reason, other, estimate)
+    rows.push(["  {streak.name}", time.format_ms(streak.start()), reason])
   }
 
   "Unpaired at {safe(own.name)}, by its own clock: {entries.size}\n{unicode.format_table(rows, [])}"
 }
 
-fn reason_text(reason: Reason, other: Station) -> Text {
+fn reason_text(reason: Reason, other: Station, estimate: Estimate) -> Text {
   match reason {
     :partner_taken(partner) => "duplicate: {other.streaks[partner].name} fits another streak better"
     :below_horizon => "below the horizon: check the station's position and clock"
@@ -115,6 +122,7 @@ fn reason_text(reason: Reason, other: Station) -> Text {
       "mistimed: would fit {other.streaks[partner].name}, but is {seconds_text(miss)} out"
     :clock_unknown(partner, gap) => "clock unknown: would fit {other.streaks[partner].name} if the second clock were {error_text(gap)}"
     :alone => "one camera only: {other.name} recorded nothing then"
+      + if estimate is :corrected(..) { "" } else { ", if the clocks agree" }
   }
 }
 

@@ -27,7 +27,14 @@ test "each reason has its own words, and names the right partner" {
     (:rejected(1, :climbing), "coincidence with E1: the path would climb"),
   ]
 
-  for (reason, words) in cases { expect reason_text(reason, other) == words }
+  line = clock.ErrorLine { time: sky.dusk, offset_seconds: 0.0, drift: 0.0 }
+  corrected = Estimate.corrected(Fit { line, support: [] }, 0)
+  uncorrected = each(Estimate.too_few(0), :unclear(4, 4))
+  for (reason, words) in cases {
+    expect reason_text(reason, other, corrected) == words
+    expect reason_text(reason, other, uncorrected)
+      == if reason is :alone { "{words}, if the clocks agree" } else { "{words}" }
+  }
 }
 
 test "a place is written for any quarter of the globe" {

@@ -191,6 +191,10 @@ test "with a clock that's an hour out, guesses don't read as facts" with scenari
   expect_golden_report("an_hour_ahead")
 }
 
+test "a meteor that both cameras recorded in pieces counts once" with scenarios {
+  expect_golden_report(each("two_pieces", "three_pieces"))
+}
+
 // How the eastern clock timed a meteor. One that's far out looks as if only one camera saw it.
 table Timing | error: Duration {
   right      | 0s

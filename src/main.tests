@@ -195,6 +195,48 @@ test "a meteor that both cameras recorded in pieces counts once" with scenarios 
   expect_golden_report(each("two_pieces", "three_pieces"))
 }
 
+type PieceCount = Int where 0 <= it <= 4
+type PieceCounts = List<PieceCount> where it.size <= 9
+
+// The meteors come three to an hour, 0.3 s and 9 km apart, so their pieces are listed in among each
+// other's. A fourth piece begins over 2 s after the first ends.
+test "each meteor counts once, however many pieces it's in and whatever flies beside it" (
+  piece_counts: PieceCounts,
+) with scenarios {
+  var west = cloudy_night("West", "141"), east = cloudy_night("East", "142")
+  var endings = Map<Text, Text>()
+  for i, count in piece_counts {
+    longitude = 141.4 + 0.1 * F64(i % 3)
+    flight = Flight {
+      start: dusk + 1h * (i / 3) + 300ms * (i % 3),
+      begin: place(-34.0, longitude, 105.0),
+      end: place(-34.25, longitude, 80.0),
+      speed_km_s: 10.0,
+    }
+
+    for piece in 0..count {
+      (from, to) = (F64(piece) / 4.0, F64(piece) / 4.0 + 0.15)
+      west.add(rows_of(flight.seen(sky.west, 0s, "W{i}.{piece}", from, to)))
+      east.add(rows_of(flight.seen(sky.east, 0s, "E{i}.{piece}", from, to)))
+      endings["  W{i}.{piece} + E{i}.{piece}"] = if piece == 0 {
+        "Z"
+      } else {
+        "Z, a piece of W{i}.0 + E{i}.0"
+      }
+    }
+  }
+
+  with_tool(() => {
+    write_file("west", west)
+    write_file("east", east)
+    lines = run_command("west east").stdout.lines().map(line => "{line}")
+    expect lines.has("Shared meteors: {piece_counts.count(count => count > 0)}")
+    for names, ending in endings {
+      expect lines.count(line => line.starts_with(names) and line.ends_with(ending)) == 1
+    }
+  })
+}
+
 // How the eastern clock timed a meteor. One that's far out looks as if only one camera saw it.
 table Timing | error: Duration {
   right      | 0s

@@ -17,8 +17,6 @@
 - **When should the report suspect a reset?** We do if the next best gap has `--min-pairs` pairs. So
   it's suggested on any shower's peak, where chance gives that many. And three meteors after a real
   reset are called "one camera only", with no advice. We could compare with what chance would give.
-- **Are two pieces of a meteor one meteor?** If both cameras recorded it in two pieces, we list two
-  meteors, so a count comes out high. We could join pieces that lie on one path.
 - **Must a file end with a line break?** We say no, as CSV does. So a file that's cut inside its last
   number is read with a wrong direction, which can cost a thin night its correction.
 - **Is a pair with shallow geometry a shared meteor?** We say no, since only its timing would vouch
@@ -34,10 +32,14 @@
 5. No streak goes missing: each is in a meteor, or is listed once with a reason.
 6. A report with no correction never lists a meteor, or says "one camera only", without saying that
    it depends on the clocks.
+7. Nearness in time alone never makes one pair a piece of another.
+8. The count of shared meteors is the number of listed pairs that aren't pieces.
 
 ## Other rules that a user would notice
 - A meteor's time goes by the first clock. An unpaired streak's goes by its own, as in its file.
 - A path runs from the first point that either camera saw to the last.
+- A piece may begin before the pair above it ends, or even begins. Its own speed and direction don't
+  matter. If it fits pairs of two meteors, it goes to the meteor whose first pair is listed first.
 - The correction is one straight line, and is extended past the first and last pairs. If a clock was
   reset in the night, at most one part of the night is paired. The report says to split the night
   if the other part has at least the minimum number of pairs.

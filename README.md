@@ -99,6 +99,12 @@ option or a file that can't be read, and with 3 if the report couldn't be writte
 - **Pairs.** Streaks that pass the geometry and agree with the clock are paired, closest first. With
   no correction, the report says that any meteor may be a chance pair, and that "one camera only"
   holds only if the clocks agree.
+- **Pieces.** A pair is a piece of one listed above it if it begins no more than 2 s after that one
+  ends, and within 3 km of where that one's speed and direction put it at that moment. It keeps its
+  place and its path, and its heading names the meteor's first pair, as in `, a piece of M2 + R1`.
+  `Shared meteors:` counts each meteor once. But a meteor still counts twice if it's lost for over
+  2 s, or slows or swerves by over 3 km meanwhile. And two that fly together, within 3 km of each
+  other, count as one.
 
 Two meteors of one shower that fly side by side at one moment, each seen by only one camera, can't
 be told from one meteor. That made 5 of 1,415 pairs on a simulated shower's peak, and 86 of 9,413 on
@@ -122,15 +128,18 @@ Proved, of the lists that the report is written from:
   `--tolerance` of the correction.
 - Two streaks that were seen together, and pass the geometry and the timing, are never both left
   unpaired.
+- A pair is only called a piece if it begins within 3 km of where an earlier pair of that meteor
+  would be by then, so nearness in time alone never makes one. Every pair that meets the rule for
+  pieces is called one. It names a pair above it that's no piece, the first that would do.
 - A reason that names a streak of the other camera gives what the tests found for those two streaks.
   "One camera only" is never said of a streak that was seen together with one of the other's.
 
 "Seen together" means that two streaks overlap in time, give or take `--tolerance`, by the corrected
 clock. If the clock's error wasn't found, a meteor that both cameras saw can still be missed.
 
-The proofs stop at the heights, speeds, angles and gaps as the program computes them, and at its
-word on which streaks are straight and which were seen together. They cover a run that finishes, and
-don't rule out a panic. These are only tested:
+The proofs stop at the heights, speeds, angles, distances and gaps as the program computes them, and
+at its word on which streaks are straight, which were seen together and which pairs meet the rule
+for pieces. They cover a run that finishes, and don't rule out a panic. These are only tested:
 
 - That it computes those things rightly. They're compared with published values, with generated
   flights, and with simulated nights whose truth is known.
@@ -140,6 +149,7 @@ don't rule out a panic. These are only tested:
 - That a path doesn't climb, and that sight lines meet in front of the cameras, above the horizon.
 - The reasons that go by a streak's looks, and which reason is given when several apply.
 - That the report names the option to raise when the clock is beyond its limit.
+- That `Shared meteors:` is the number of listed pairs that aren't pieces.
 - That a report with no correction says what depends on the clocks.
 - Reading the files and the options, and writing the report. On generated nights, each streak in the
   files has to appear in the report just once.

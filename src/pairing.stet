@@ -6,6 +6,7 @@ import ./trajectory { Cameras, Trajectory, Verdict, solve }
 // Two streaks that were seen together by the corrected clock, and what geometry says of them.
 pub data Candidate { first: Size, second: Size, verdict: Verdict }
 
+// A pair of streaks and their path. A meteor that was recorded in pieces has one for each.
 pub data Meteor { first: Size, second: Size, path: Trajectory }
 
 // The meteors are in the order of their first streaks. The votes and the candidates are kept to

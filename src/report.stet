@@ -4,7 +4,8 @@ import time
 import unicode
 import ./clock { Estimate, Fit, Limits }
 import ./earth { Place }
-import ./pairing { Pairing }
+import ./pairing { Meteor, Pairing }
+import ./pieces
 import ./station { Station }
 import ./trajectory { Rejection }
 import ./unpaired { Reason, Unpaired }
@@ -81,22 +82,30 @@ fn error_text(error: Duration) -> Text {
 }
 
 fn meteors_section(first: Station, second: Station, found: Pairing) -> Text {
-  var section = "Shared meteors: {found.meteors.size}\n"
+  first_pieces = pieces.first_pieces(found.meteors.map(meteor => meteor.path))
+  var section = "Shared meteors: {first_pieces.count(each => each is none)}\n"
   if found.clock is not :corrected(..) and not found.meteors.is_empty() {
     section.add("  The clocks are unchecked, so any of these may be a chance pair.\n")
   }
 
-  for meteor in found.meteors {
+  for i, meteor in found.meteors {
     path = meteor.path
-    names = "{safe(first.streaks[meteor.first].name)} + {safe(second.streaks[meteor.second].name)}"
-    section.add("  {names} at {time.format_ms(path.start)}\n")
-    section.add("    from {point_text(path.begin)} to {point_text(path.end)}\n")
+    section.add("  {pair_text(first, second, meteor)} at {time.format_ms(path.start)}")
+    if first_pieces[i] is some(above) {
+      section.add(", a piece of {pair_text(first, second, found.meteors[above])}")
+    }
+
+    section.add("\n    from {point_text(path.begin)} to {point_text(path.end)}\n")
     section.add("    {path.speed_km_s.to_fixed(1)} km/s for {seconds_text(path.duration)}, ")
     section.add("radiant RA {path.radiant.ra.to_fixed(1)}° Dec {signed(path.radiant.dec, 1)}°, ")
     section.add("planes cross at {path.plane_angle.to_fixed(0)}°\n")
   }
 
   section
+}
+
+fn pair_text(first: Station, second: Station, meteor: Meteor) -> Text {
+  "{safe(first.streaks[meteor.first].name)} + {safe(second.streaks[meteor.second].name)}"
 }
 
 fn unpaired_section(own: Station, other: Station, entries: [Unpaired], estimate: Estimate) -> Text {

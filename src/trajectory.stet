@@ -30,6 +30,11 @@ pub type Trajectory {
   claim @speed_mismatch <= 0.2
   claim identical(@radiant, earth.sky_direction_of(@heading.scale(-1.0), @start))
 
+// Where its speed and heading put the meteor at `time`, which may be before or after its path.
+pub fn Trajectory.position_at(self, time: Moment) -> Vector {
+  @begin.position() + @heading.scale(@speed_km_s * (time - @start).float_seconds())
+}
+
 pub type Rejection =
   | no_plane
   | shallow(degrees: F64)

@@ -32,6 +32,9 @@ def check_night(seed, offset, drift, most_false=0, **counts):
     listed = [name for meteor in meteors for name in meteor[:2]] + [name for name, _ in reasons]
     assert sorted(listed) == sorted([*firsts, *seconds]), seed
 
+    # No meteor here is in pieces, so none may be taken for a piece of another.
+    assert "a piece of" not in report and f"Shared meteors: {len(meteors)}\n" in report, seed
+
     true = [meteor for meteor in meteors if firsts[meteor[0]] is seconds[meteor[1]]]
     assert len(meteors) - len(true) <= most_false, (seed, len(meteors), len(true))
     for name, _, height, south, east, speed in true:

@@ -1,0 +1,56 @@
+// Finds the pairs that are pieces of one meteor, so that it's counted once. Nothing here affects
+// the pairing.
+import ./trajectory { Trajectory }
+
+const max_pause = 2s
+const max_miss_km = 3.0
+
+// For each path, the position of its meteor's first one, or none if it's the first itself.
+pub fn first_pieces(paths: [Trajectory]) -> List<Size?> {
+  claim result.size == paths.size
+
+  // A piece names a path above it that's no piece, so every meteor is counted, and only once.
+  claim every i in 0..paths.size {
+    if result[i] is some(first) { first < i and result[first] is none }
+  }
+
+  // Nearness in time alone never makes a piece.
+  claim every i in 0..paths.size {
+    if result[i] is some(first) {
+      any j in 0..i {
+        (result[j] else j) == first
+          and follows_on(paths[i], paths[j])
+          and miss_km(paths[i], paths[j]) <= 3.0
+      }
+    }
+  }
+
+  // No piece is missed, and of the meteors that would do, it names the one that's listed first.
+  claim every i in 0..paths.size {
+    every j in 0..i {
+      if follows_on(paths[i], paths[j]) { result[i] is some(first) and first <= (result[j] else j) }
+    }
+  }
+
+  var firsts = List<Size?>()
+  for i, path in paths {
+    var earliest: Size = i
+    for j in 0..i {
+      if follows_on(path, paths[j]) { earliest = min(earliest, firsts[j] else j) }
+    }
+
+    firsts.push(if earliest < i { earliest } else { none })
+  }
+
+  firsts
+}
+
+// There's no least pause, since pieces overlap if the cameras lost the meteor at different moments.
+fn follows_on(path: Trajectory, above: Trajectory) -> Bool {
+  path.start - above.start - above.duration <= max_pause and miss_km(path, above) <= max_miss_km
+}
+
+// How far the path begins from where the meteor above would be by then.
+fn miss_km(path: Trajectory, above: Trajectory) -> F64 {
+  (path.begin.position() - above.position_at(path.start)).length()
+}

@@ -284,6 +284,10 @@ test "a drift that's just beyond the limit isn't passed off as measured" with sc
   })
 }
 
+test "a drift that was measured over nine minutes is called rough" with scenarios {
+  expect_golden_report("brief_run_of_pairs")
+}
+
 test "a clock that's an hour out isn't just put down to a reset" with scenarios {
   with_tool(() => {
     // These are 20 minutes and a few seconds apart, so that unrelated ones make chance pairs.

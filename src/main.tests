@@ -288,6 +288,33 @@ test "a drift that was measured over nine minutes is called rough" with scenario
   expect_golden_report("brief_run_of_pairs")
 }
 
+type Minutes = Int where 1 <= it <= 60
+
+test "a drift is called rough just when its pairs span under 30 minutes, however long the night" (
+  minutes: Minutes,
+  is_drifting_fast: Bool,
+) with scenarios {
+  span = 1m * minutes + 30s
+  var west = cloudy_night("West", "141"), east = cloudy_night("East", "142")
+  west.add(rows_of(Flight { start: dusk + 5h }.seen(sky.west, name: "late")))
+  for i in 0..4 {
+    // Each has its own speed, so that none pairs with another by chance.
+    flight = Flight { start: dusk + span * i / 3, speed_km_s: 20.0 * (1.3).powi(i) }
+    drifted = if is_drifting_fast { (flight.start - dusk) / 1700 } else { 0s }
+    west.add(rows_of(flight.seen(sky.west, name: "W{i}")))
+    east.add(rows_of(flight.seen(sky.east, 42s + drifted, "E{i}")))
+  }
+
+  with_tool(() => {
+    write_file("west", west)
+    write_file("east", east)
+    report = run_command("west east").stdout
+    drift = "  Drift: {if is_drifting_fast { "+2.00" } else { "+0.00" }} s an hour\n"
+    expect report.contains(drift) and report.contains("rough") == (span < 30m)
+    expect report.contains("{drift}  The pairs span under 30 minutes") == (span < 30m)
+  })
+}
+
 test "a clock that's an hour out isn't just put down to a reset" with scenarios {
   with_tool(() => {
     // These are 20 minutes and a few seconds apart, so that unrelated ones make chance pairs.

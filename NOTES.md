@@ -10,10 +10,6 @@
   is corrected. If the wrong one is named first, paths move with no warning: by up to 2 km at 42 s
   and 24 km at 9 minutes. At 30 minutes, the true pairs are lost. The geometry could be tried both
   ways, to warn of a large error in the first clock.
-- **How far should a correction reach?** We extend its line over the whole night. If all its pairs
-  came in ten minutes, its drift is mostly noise. A meteor five hours later, whose speeds are too
-  far apart to vote, was then lost on 72 of 100 simulated nights with perfect clocks. We could take
-  the drift as zero unless the pairs show one.
 - **When should the report suspect a reset?** We do if the next best gap has `--min-pairs` pairs. So
   it's suggested on any shower's peak, where chance gives that many. And three meteors after a real
   reset are called "one camera only", with no advice. We could compare with what chance would give.

@@ -95,7 +95,8 @@ option or a file that can't be read, and with 3 if the report couldn't be writte
   that agree. Pairs are independent if they share no streak and are at least 10 s apart. It needs
   `--min-pairs` of them, and more than twice as many as the next best gap. Otherwise the clocks are
   used as they are. Pairs that are over two thirds of `--tolerance` from the true error may be
-  missed, so allow half as much again as the cameras' timing can be out.
+  missed, so allow half as much again as the cameras' timing can be out. The drift is extended
+  over the whole night, so if the pairs span under 30 minutes, the report warns that it's rough.
 - **Pairs.** Streaks that pass the geometry and agree with the clock are paired, closest first. With
   no correction, the report says that any meteor may be a chance pair, and that "one camera only"
   holds only if the clocks agree.
@@ -150,7 +151,8 @@ for pieces. They cover a run that finishes, and don't rule out a panic. These ar
 - The reasons that go by a streak's looks, and which reason is given when several apply.
 - That the report names the option to raise when the clock is beyond its limit.
 - That `Shared meteors:` is the number of listed pairs that aren't pieces.
-- That a report with no correction says what depends on the clocks.
+- That a report with no correction says what depends on the clocks, and that a rough drift is
+  called rough.
 - Reading the files and the options, and writing the report. On generated nights, each streak in the
   files has to appear in the report just once.
 

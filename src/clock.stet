@@ -59,6 +59,10 @@ pub fn Estimate.error_at_reading(self, reading: Moment) -> Duration {
     else panic("the drift is limited")
 }
 
+// The times of a correction's first and last pairs.
+pub fn Fit.start(self) -> Moment { @support[0].time }
+pub fn Fit.end(self) -> Moment { @support[@support.size - 1].time }
+
 // Whether the pairs drift as fast as the limit allows, so that the real drift may be faster.
 pub fn Fit.is_at_drift_limit(self, limits: Limits) -> Bool {
   least_squares(@support, limits).drift.abs() >= limits.steepest()

@@ -37,6 +37,9 @@ fn station_line(station: Station) -> Text {
 const reset_advice =
   "  If a clock was reset in the night, run the parts before and after separately.\n"
 
+const rough_drift_warning =
+  "  The pairs span under 30 minutes, so the drift is rough. Meteors far from them may be missed.\n"
+
 fn clock_section(first: Station, second: Station, estimate: Estimate, limits: Limits) -> Text {
   match estimate {
     :corrected(
@@ -70,11 +73,12 @@ fn drift_advice(limits: Limits) -> Text {
 
 // Gives the error at the first and last pairs, since it's only measured between them.
 fn correction_lines(fit: Fit) -> Text {
-  from = fit.support[0].time
-  to = fit.support[fit.support.size - 1].time
+  from = fit.start()
+  to = fit.end()
   "  {error_text(fit.line.at(from))} at {time.format_ms(from)}\n"
     + "  {error_text(fit.line.at(to))} at {time.format_ms(to)}\n"
     + "  Drift: {signed(fit.line.drift * 3600.0, 2)} s an hour\n"
+    + if to - from < 30m { rough_drift_warning } else { "" }
 }
 
 fn error_text(error: Duration) -> Text {

@@ -37,6 +37,28 @@ test "each reason has its own words, and names the right partner" {
   }
 }
 
+// The clock's section for a correction whose error goes from `from` to `to` seconds over `span`.
+fn section_for(span: Duration, from: F64, to: F64) -> Text {
+  drift = (to - from) / span.float_seconds()
+  line = clock.ErrorLine { time: sky.dusk, offset_seconds: from, drift }
+  support = List.filled_by(4, i => {
+    when = sky.dusk + span * i / 3
+    clock.Vote { first: i, second: i, time: when, gap: line.at(when) }
+  })
+
+  clock_section(
+    Station { name: "West", place: sky.west, streaks: [] },
+    Station { name: "East", place: east, streaks: [] },
+    :corrected(Fit { line, support }, 0),
+    sky.usual,
+  )
+}
+
+test "pairs that span just 30 minutes are enough for the drift" {
+  expect section_for(30m - 1ms, 42.0, 42.0).contains("rough")
+  expect not section_for(30m, 42.0, 42.0).contains("rough")
+}
+
 test "a place is written for any quarter of the globe" {
   expect place_text(sky.place(0.5, -0.5, 0.0)) == "0.500°N 0.500°W"
   expect place_text(sky.place(-0.5, 0.5, 0.0)) == "0.500°S 0.500°E"

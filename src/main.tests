@@ -315,6 +315,11 @@ test "a drift is called rough just when its pairs span under 30 minutes, however
   })
 }
 
+test "with an error of nine minutes, the report says that the stations' order matters"
+    with scenarios {
+  expect_golden_report("nine_minutes_behind")
+}
+
 test "a clock that's an hour out isn't just put down to a reset" with scenarios {
   with_tool(() => {
     // These are 20 minutes and a few seconds apart, so that unrelated ones make chance pairs.

@@ -320,6 +320,30 @@ test "with an error of nine minutes, the report says that the stations' order ma
   expect_golden_report("nine_minutes_behind")
 }
 
+type NearAMinute = Int where 50 <= it <= 70
+type HourlyDrift = Int where -2 <= it <= 2
+
+test "the clock's section ends with advice on the order just when the error reaches a minute" (
+  seconds: NearAMinute,
+  drift: HourlyDrift,
+  is_behind: Bool,
+  is_reset: Bool,
+  is_swapped: Bool,
+) with scenarios {
+  sizes = List.filled_by(9, i => 1s * seconds + 500ms + 1s * drift * i)
+  errors = sizes.map(size => if is_behind { -size } else { size })
+  (first, second) = if is_swapped { ("East", "West") } else { ("West", "East") }
+  advice = "  If it's {first}'s clock that's off, name {second} first. The paths depend on it.\n"
+  is_due = sizes.any(size => size >= 1m)
+  with_tool(() => {
+    write_meteors(errors + List.filled(if is_reset { 4 } else { 0 }, 0s))
+    report = run_command("{first} {second}".lower_ascii()).stdout
+    expect report.contains("is corrected to match") and report.contains("reset") == is_reset
+    expect report.contains("{advice}\nShared meteors") == is_due
+    expect report.contains("clock that's off") == is_due
+  })
+}
+
 test "a clock that's an hour out isn't just put down to a reset" with scenarios {
   with_tool(() => {
     // These are 20 minutes and a few seconds apart, so that unrelated ones make chance pairs.

@@ -6,10 +6,6 @@
   a direction. Directions that were worked out from a fixed mount and the wrong clock would be off
   by a degree for each four minutes of error, and aren't corrected. At 9 minutes that moves paths by
   up to 11 km, with no warning. An option could say that a file's directions are of that kind.
-- **Which clock is off?** Time gaps can't tell. The first file's clock is trusted, and the second's
-  is corrected. If the wrong one is named first, paths move with no warning: by up to 2 km at 42 s
-  and 24 km at 9 minutes. At 30 minutes, the true pairs are lost. The geometry could be tried both
-  ways, to warn of a large error in the first clock.
 - **When should the report suspect a reset?** We do if the next best gap has `--min-pairs` pairs. So
   it's suggested on any shower's peak, where chance gives that many. And three meteors after a real
   reset are called "one camera only", with no advice. We could compare with what chance would give.
@@ -41,6 +37,8 @@
   if the other part has at least the minimum number of pairs.
 - With no correction, the report suggests raising `--max-offset` and `--max-drift`. With one, it
   suggests raising `--max-drift` if the pairs drift that fast, since the drift shown stops there.
+- The limits of 30 minutes and 60 s go by the times and errors before they're rounded. So an error
+  that's shown as 60.00 s may be just too small for the advice on the stations' order.
 - The correction is the line that's closest to its pairs, even if that leaves one out. If the rest
   are then too few, it's a line that keeps them all. Of two groups with as many pairs, the
   straighter wins.

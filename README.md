@@ -70,7 +70,9 @@ in any order, and other columns are ignored.
 
 ## Options
 
-Name the station whose clock you trust first.
+Name the station whose clock you trust first. Time gaps can't tell which clock is off, and trusting
+the wrong one moves paths, by up to 2 km at 42 s and 24 km at 9 minutes. At 30 minutes, the true
+pairs are lost. The report reminds you if the error at its first or last pair is 60 s or more.
 
 | Option | Default | Range | Meaning |
 |-|-|-|-|
@@ -151,8 +153,8 @@ for pieces. They cover a run that finishes, and don't rule out a panic. These ar
 - The reasons that go by a streak's looks, and which reason is given when several apply.
 - That the report names the option to raise when the clock is beyond its limit.
 - That `Shared meteors:` is the number of listed pairs that aren't pieces.
-- That a report with no correction says what depends on the clocks, and that a rough drift is
-  called rough.
+- That a report with no correction says what depends on the clocks, and that one with a correction
+  warns of a rough drift or of a large error.
 - Reading the files and the options, and writing the report. On generated nights, each streak in the
   files has to appear in the report just once.
 

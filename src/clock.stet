@@ -63,6 +63,9 @@ pub fn Estimate.error_at_reading(self, reading: Moment) -> Duration {
 pub fn Fit.start(self) -> Moment { @support[0].time }
 pub fn Fit.end(self) -> Moment { @support[@support.size - 1].time }
 
+// The larger of the errors at those two times, whether ahead or behind.
+pub fn Fit.largest_error(self) -> Duration { max(@line.at(@start()).abs(), @line.at(@end()).abs()) }
+
 // Whether the pairs drift as fast as the limit allows, so that the real drift may be faster.
 pub fn Fit.is_at_drift_limit(self, limits: Limits) -> Bool {
   least_squares(@support, limits).drift.abs() >= limits.steepest()

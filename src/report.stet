@@ -48,7 +48,8 @@ fn clock_section(first: Station, second: Station, estimate: Estimate, limits: Li
       + correction_lines(fit)
       + (if fit.is_at_drift_limit(limits) { drift_advice(limits) } else { "" })
       + "  Independent pairs that agree: {fit.support.size}. On the next best gap: {rival}.\n"
-      + if rival >= limits.min_pairs { reset_advice } else { "" }
+      + (if rival >= limits.min_pairs { reset_advice } else { "" })
+      + if fit.largest_error() >= 60s { order_advice(first, second) } else { "" }
     :too_few(pairs) => "Clock: not corrected, so both are taken as they are\n"
       + "  Independent pairs that agree: {pairs}. A correction needs {limits.min_pairs}.\n"
       + limits_advice(limits)
@@ -69,6 +70,12 @@ fn limits_advice(limits: Limits) -> Text {
 
 fn drift_advice(limits: Limits) -> Text {
   "  If the drift may be over {limits.max_drift} s an hour, raise --max-drift.\n"
+}
+
+// Time gaps can't tell which clock is off, and trusting the wrong one turns every sight line.
+fn order_advice(first: Station, second: Station) -> Text {
+  "  If it's {safe(first.name)}'s clock that's off, name {safe(second.name)} first. "
+    + "The paths depend on it.\n"
 }
 
 // Gives the error at the first and last pairs, since it's only measured between them.

@@ -59,6 +59,18 @@ test "pairs that span just 30 minutes are enough for the drift" {
   expect not section_for(30m, 42.0, 42.0).contains("rough")
 }
 
+test "an error of just 60 s at either end gets the advice on the stations' order" {
+  way = each(1.0, -1.0)
+  (from, to) = each((60.0, 59.0), (59.0, 60.0))
+  expect section_for(1024s, from * way, to * way).ends_with("The paths depend on it.\n")
+  expect not section_for(1024s, 59.999 * way, 59.999 * way).contains("The paths depend")
+}
+
+test "a name in that advice can't control the terminal" {
+  sly = Station { name: "\u{1b}[2J", place: east, streaks: [] }
+  expect not order_advice(sly, sly).contains("\u{1b}")
+}
+
 test "a place is written for any quarter of the globe" {
   expect place_text(sky.place(0.5, -0.5, 0.0)) == "0.500°N 0.500°W"
   expect place_text(sky.place(-0.5, 0.5, 0.0)) == "0.500°S 0.500°E"

@@ -84,6 +84,14 @@ test "four pairs that agree are enough, though the line that's closest to them l
   expect estimate(votes, Limits { ..usual, min_pairs: 4 }) is :corrected(_, 0)
 }
 
+test "if the best gap's pairs are all counted, so are the next best's" {
+  // The line that's closest to either group leaves out its middle pair.
+  best = [(0h, 41330ms), (1h, 41330ms), (2h, 40670ms), (3h, 41330ms), (4h, 41330ms)]
+  next = [(5h, 100450ms), (6h, 99550ms), (7h, 100450ms)]
+  expect estimate_of(best[..] + next) == :unclear(5, 3)
+  expect estimate_of(best[..] + next[..2]) is :corrected(_, 2)
+}
+
 test "with no correction, there's no error by either clock" {
   found = each(Estimate.too_few(2), :unclear(6, 4))
   expect found.error_at(dusk) == 0s and found.error_at_reading(dusk) == 0s

@@ -277,6 +277,10 @@ test "a clock that was reset is pointed out" with scenarios {
   })
 }
 
+test "five loose pairs against three don't correct the clock" with scenarios {
+  expect_golden_report("five_against_three")
+}
+
 test "a drift that's just beyond the limit isn't passed off as measured" with scenarios {
   with_tool(() => {
     write_meteors(List.filled_by(7, i => 42s + 2200ms * i))

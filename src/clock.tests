@@ -52,6 +52,13 @@ test "the fitted drift stops at the limit" {
   expect found is :corrected(fit, _) and (fit.line.drift * 3600.0).is_near(2.0 * F64(way), 1e-9)
 }
 
+test "pairs that drift beyond the limit are noticed, whether the clock gains or loses" {
+  way = each(1, -1)
+  (hourly_drift, is_beyond) = each((0s, false), (1990ms, false), (2010ms, true), (2200ms, true))
+  found = estimate_of(List.filled_by(4, i => (1h * i, 42s + hourly_drift * way * i)))
+  expect found is :corrected(fit, _) and fit.is_at_drift_limit(usual) == is_beyond
+}
+
 test "the fewest pairs are enough at any drift within the limit" {
   // These are 20 ms an hour apart, from -2 s to 2 s.
   hourly_drift = 20ms * each(-100..=100)

@@ -288,6 +288,10 @@ test "a drift that's just beyond the limit isn't passed off as measured" with sc
   })
 }
 
+test "a clock that loses 2.2 s an hour gets the advice on --max-drift too" with scenarios {
+  expect_golden_report("losing_too_fast")
+}
+
 test "a drift that was measured over nine minutes is called rough" with scenarios {
   expect_golden_report("brief_run_of_pairs")
 }

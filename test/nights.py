@@ -7,7 +7,7 @@ import subprocess
 import sys
 
 sys.dont_write_bytecode = True
-from simulator import night, position
+from simulator import night, position, ra_dec
 
 METEOR = re.compile(r"  (\w+) \+ (\w+) at \S+\.\d{3}Z\n    from (\S+) km over (\S+)°S (\S+)°E.*\n    (\S+) km/s")
 
@@ -61,6 +61,8 @@ def check_nothing_shared(seed, lone):
     report = run()
     assert "Clock: not corrected" in report, (seed, report[:600])
 
+
+assert ra_dec([0, 0, -1], 7 * 3600)[1] >= -90, ra_dec([0, 0, -1], 7 * 3600)
 
 for seed, (offset, drift) in enumerate([(0, 0), (41.5, 0.6), (-540, -1.8), (3, 1.9)]):
     check_night(seed, offset, drift, shared=60, lone=60, clutter=40)

@@ -1,5 +1,6 @@
 #!/usr/bin/env python3
 """Runs the built program on simulated nights, and compares its report with the truth."""
+import itertools
 import math
 import os
 import re
@@ -7,7 +8,7 @@ import subprocess
 import sys
 
 sys.dont_write_bytecode = True
-from simulator import night, position, ra_dec
+from simulator import night, position, ra_dec, unit
 
 METEOR = re.compile(r"  (\w+) \+ (\w+) at \S+\.\d{3}Z\n    from (\S+) km over (\S+)°S (\S+)°E.*\n    (\S+) km/s")
 
@@ -15,6 +16,20 @@ METEOR = re.compile(r"  (\w+) \+ (\w+) at \S+\.\d{3}Z\n    from (\S+) km over (\
 def run():
     command = [os.environ["PROGRAM"], "mildura.csv", "renmark.csv"]
     return subprocess.run(command, check=True, capture_output=True, encoding="utf-8").stdout
+
+
+def check_simulator_near(pole, seconds):
+    """Sight lines around a pole get real directions, which are as far apart as they are."""
+    sights = [unit([x / 1000, y / 1000, pole]) for x in range(-4, 5) for y in range(-4, 5)]
+    written = []
+    for sight in sights:
+        ra, dec = ra_dec(sight, seconds)
+        assert 0 <= ra <= 360 and -90 <= dec <= 90, (sight, seconds, ra, dec)
+        ra, dec = math.radians(ra), math.radians(dec)
+        written.append([math.cos(dec) * math.cos(ra), math.cos(dec) * math.sin(ra), math.sin(dec)])
+    for i, j in itertools.combinations(range(len(sights)), 2):
+        miss = math.dist(sights[i], sights[j]) - math.dist(written[i], written[j])
+        assert abs(miss) < 1e-9, (sights[i], sights[j], seconds)
 
 
 def check_night(seed, offset, drift, most_false=0, **counts):
@@ -63,6 +78,8 @@ def check_nothing_shared(seed, lone):
 
 
 assert ra_dec([0, 0, -1], 7 * 3600)[1] >= -90, ra_dec([0, 0, -1], 7 * 3600)
+for pole, hour in itertools.product([1, -1], range(24)):
+    check_simulator_near(pole, hour * 3600)
 
 for seed, (offset, drift) in enumerate([(0, 0), (41.5, 0.6), (-540, -1.8), (3, 1.9)]):
     check_night(seed, offset, drift, shared=60, lone=60, clutter=40)

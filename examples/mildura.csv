@@ -82,7 +82,7 @@ M4,2026-12-14T13:12:27.272Z,79.863,-29.052
 M4,2026-12-14T13:12:27.312Z,79.469,-30.418
 M4,2026-12-14T13:12:27.352Z,78.211,-31.021
 M4,2026-12-14T13:12:27.392Z,77.331,-30.601
-M4,2026-12-14T13:12:27.432Z,76.234,-30.025
+M4,2026-12-14T13:12:27.432Z,76.234,-30.024
 M4,2026-12-14T13:12:27.472Z,75.713,-29.952
 M4,2026-12-14T13:12:27.512Z,74.676,-29.264
 M4,2026-12-14T13:12:27.552Z,73.333,-28.496
@@ -95,17 +95,17 @@ M5,2026-12-14T14:21:28.570Z,90.504,5.394
 M5,2026-12-14T14:21:28.610Z,91.019,6.232
 M5,2026-12-14T14:21:28.650Z,91.503,7.049
 M6,2026-12-14T14:34:13.762Z,34.066,-31.274
-M6,2026-12-14T14:34:13.802Z,33.300,-31.397
+M6,2026-12-14T14:34:13.802Z,33.301,-31.397
 M6,2026-12-14T14:34:13.842Z,32.465,-31.516
 M6,2026-12-14T14:34:13.882Z,31.674,-31.641
 M6,2026-12-14T14:34:13.922Z,30.873,-31.650
-M6,2026-12-14T14:34:13.962Z,30.113,-31.794
+M6,2026-12-14T14:34:13.962Z,30.114,-31.794
 M6,2026-12-14T14:34:14.002Z,29.386,-31.826
 M6,2026-12-14T14:34:14.042Z,28.597,-31.939
-M6,2026-12-14T14:34:14.082Z,27.799,-32.043
+M6,2026-12-14T14:34:14.082Z,27.800,-32.043
 M6,2026-12-14T14:34:14.122Z,27.050,-32.063
 M6,2026-12-14T14:34:14.162Z,26.339,-32.139
-M6,2026-12-14T14:34:14.202Z,25.578,-32.179
+M6,2026-12-14T14:34:14.202Z,25.579,-32.179
 M6,2026-12-14T14:34:14.242Z,24.844,-32.237
 M7,2026-12-14T14:48:34.707Z,32.671,-14.734
 M7,2026-12-14T14:48:34.747Z,32.600,-14.730
@@ -120,7 +120,7 @@ M7,2026-12-14T14:48:35.067Z,31.944,-14.543
 M7,2026-12-14T14:48:35.107Z,31.827,-14.596
 M7,2026-12-14T14:48:35.147Z,31.756,-14.532
 M7,2026-12-14T14:48:35.187Z,31.664,-14.480
-M7,2026-12-14T14:48:35.227Z,31.556,-14.483
+M7,2026-12-14T14:48:35.227Z,31.557,-14.483
 M7,2026-12-14T14:48:35.267Z,31.452,-14.460
 M7,2026-12-14T14:48:35.307Z,31.368,-14.410
 M7,2026-12-14T14:48:35.347Z,31.300,-14.432
@@ -131,7 +131,7 @@ M7,2026-12-14T14:48:35.507Z,30.926,-14.332
 M7,2026-12-14T14:48:35.547Z,30.782,-14.337
 M7,2026-12-14T14:48:35.587Z,30.695,-14.295
 M7,2026-12-14T14:48:35.627Z,30.620,-14.251
-M8,2026-12-14T15:21:26.053Z,79.868,-38.031
+M8,2026-12-14T15:21:26.053Z,79.869,-38.031
 M8,2026-12-14T15:21:26.093Z,79.545,-37.666
 M8,2026-12-14T15:21:26.133Z,79.290,-37.258
 M8,2026-12-14T15:21:26.173Z,79.068,-36.889
@@ -140,8 +140,8 @@ M8,2026-12-14T15:21:26.253Z,78.519,-36.151
 M8,2026-12-14T15:21:26.293Z,78.288,-35.724
 M8,2026-12-14T15:21:26.333Z,78.039,-35.336
 M8,2026-12-14T15:21:26.373Z,77.766,-34.933
-M8,2026-12-14T15:21:26.413Z,77.450,-34.539
-M8,2026-12-14T15:21:26.453Z,77.233,-34.169
+M8,2026-12-14T15:21:26.413Z,77.451,-34.539
+M8,2026-12-14T15:21:26.453Z,77.233,-34.168
 M8,2026-12-14T15:21:26.493Z,76.960,-33.744
 M8,2026-12-14T15:21:26.533Z,76.751,-33.358
 M8,2026-12-14T15:21:26.573Z,76.486,-32.986

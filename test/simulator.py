@@ -27,6 +27,11 @@ def unit(a):
     return plus([0, 0, 0], a, 1 / math.hypot(*a))
 
 
+def turned(x, y, radians):
+    return (x * math.cos(radians) - y * math.sin(radians),
+            x * math.sin(radians) + y * math.cos(radians))
+
+
 def position(latitude, longitude, height_km):
     """WGS 84, by way of the reduced latitude."""
     a, b = 6378.137, 6356.752314
@@ -38,14 +43,12 @@ def position(latitude, longitude, height_km):
 
 
 def ra_dec(sight, seconds):
-    """J2000, by the Earth rotation angle and the yearly rates of precession."""
+    """J2000, by the Earth rotation angle and the yearly tilt of precession."""
     days = (DUSK - datetime(2000, 1, 1, 12, tzinfo=timezone.utc)).total_seconds() / 86400
     days += seconds / 86400
-    ra = math.atan2(sight[1], sight[0]) + math.tau * (0.779057273264 + 1.002737811911354 * days)
-    dec = math.asin(sight[2])
-    n = math.radians(20.0431 / 3600) * days / 365.25
-    return (math.degrees(ra - n * math.sin(ra) * math.tan(dec)) % 360,
-            math.degrees(dec - n * math.cos(ra)))
+    x, y = turned(*sight[:2], math.tau * (0.779057273264 + 1.002737811911354 * days))
+    z, x = turned(sight[2], x, math.radians(20.0431 / 3600) * days / 365.25)
+    return math.degrees(math.atan2(y, x)) % 360, math.degrees(math.atan2(z, math.hypot(x, y)))
 
 
 @dataclass

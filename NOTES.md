@@ -1,19 +1,7 @@
 # Notes
 
 ## Open questions about the spec
-- **Which frame do the stations share?** The spec doesn't say. We take right ascension and
-  declination for J2000, measured against the stars in the picture, so a wrong clock doesn't spoil
-  a direction. Directions that were worked out from a fixed mount and the wrong clock would be off
-  by a degree for each four minutes of error, and aren't corrected. At 9 minutes that moves paths by
-  up to 11 km, with no warning. An option could say that a file's directions are of that kind.
-- **When should the report suspect a reset?** We do if the next best gap has `--min-pairs` pairs. So
-  it's suggested on any shower's peak, where chance gives that many. And three meteors after a real
-  reset are called "one camera only", with no advice. We could compare with what chance would give.
-- **Must a file end with a line break?** We say no, as CSV does. So a file that's cut inside its last
-  number is read with a wrong direction, which can cost a thin night its correction.
-- **Is a pair with shallow geometry a shared meteor?** We say no, since only its timing would vouch
-  for it. Both streaks are listed as unpaired, with that reason.
-- **What's plausible, shallow or enough?** The spec gives no numbers. README.md has ours.
+None.
 
 ## Rules that must always hold
 1. Two streaks are never paired just because they were close in time. Their sight lines have to
@@ -30,11 +18,12 @@
 ## Other rules that a user would notice
 - A meteor's time goes by the first clock. An unpaired streak's goes by its own, as in its file.
 - A path runs from the first point that either camera saw to the last.
+- A pair whose view is too shallow isn't a shared meteor, since only its timing would vouch for it.
+  Both streaks are listed as unpaired.
 - A piece may begin before the pair above it ends, or even begins. Its own speed and direction don't
   matter. If it fits pairs of two meteors, it goes to the meteor whose first pair is listed first.
-- The correction is one straight line, and is extended past the first and last pairs. If a clock was
-  reset in the night, at most one part of the night is paired. The report says to split the night
-  if the other part has at least the minimum number of pairs.
+- The report says to split the night if the next best gap has at least the minimum number of pairs,
+  or if neither gap stands out.
 - With no correction, the report suggests raising `--max-offset` and `--max-drift`. With one, it
   suggests raising `--max-drift` if the pairs drift that fast, since the drift shown stops there.
 - The limits of 30 minutes and 60 s go by the times and errors before they're rounded. So an error

@@ -114,6 +114,18 @@ be told from one meteor. That made 5 of 1,415 pairs on a simulated shower's peak
 a night with 20,000 streaks at each station. Far more rarely, two unrelated meteors pass too. The
 peak, with 3,000 streaks at each station, takes about a second, and 20,000 take up to a minute.
 
+## What it can't see
+
+- **Directions from a fixed mount.** If they were worked out from the mount and a wrong clock, and
+  not against the stars, they're off by a degree for each four minutes of error. They aren't
+  corrected. At 9 minutes that moves paths by up to 11 km.
+- **A file that's cut inside its last number.** A file needn't end with a line break, so it's read
+  without complaint, with a wrong direction. That can cost a thin night its correction.
+- **A clock that was reset.** The correction is one straight line, so at most one part of the night
+  is paired. Run the parts separately. With a correction, the report only says so if the next best
+  gap has `--min-pairs` pairs. So three meteors after a real reset are called "one camera only",
+  with no advice, while chance brings up the advice on any shower's peak.
+
 ## What's proved, and what's tested
 
 Proved, of the lists that the report is written from:

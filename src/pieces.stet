@@ -33,16 +33,35 @@ pub fn first_pieces(paths: [Trajectory]) -> List<Size?> {
   }
 
   var firsts = List<Size?>()
-  for i, path in paths {
-    var earliest: Size = i
-    for j in 0..i {
-      if follows_on(path, paths[j]) { earliest = min(earliest, firsts[j] else j) }
-    }
-
-    firsts.push(if earliest < i { earliest } else { none })
+  for i in 0..paths.size {
+    first = first_piece_for(i, paths, firsts)
+    firsts.push(first)
   }
 
   firsts
+}
+
+// The same for the path at `i`, given `firsts` for those above it.
+fn first_piece_for(i: Size, paths: [Trajectory], firsts: [Size?]) -> Size? {
+  require i < paths.size and firsts.size == i
+  claim if result is some(first) {
+    any j in 0..i {
+      (firsts[j] else j) == first and follows_on(paths[i], paths[j])
+    }
+  }
+
+  claim every j in 0..i {
+    if follows_on(paths[i], paths[j]) { result is some(first) and first <= (firsts[j] else j) }
+  }
+
+  var earliest: Size? = none
+  for j in 0..i {
+    if not follows_on(paths[i], paths[j]) { continue }
+    first = firsts[j] else j
+    earliest = min(earliest else first, first)
+  }
+
+  earliest
 }
 
 // There's no least pause, since pieces overlap if the cameras lost the meteor at different moments.

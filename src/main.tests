@@ -273,8 +273,12 @@ test "a clock that was reset is pointed out" with scenarios {
     expect prints("", "may be a chance pair.\n  W4 + E4")
 
     write_meteors(List.filled_by(13, i => if i < 9 { 42s } else { 0s }))
-    expect prints("", "agree: 9. On the next best gap: 4.\n  If a clock was reset")
+    expect prints("", "agree: 9. On the next best gap: 4.\n") and not prints("", "reset")
   })
+}
+
+test "a report with a correction doesn't advise running parts separately" with scenarios {
+  expect_golden_report("nine_against_four")
 }
 
 test "five loose pairs against three don't correct the clock" with scenarios {
@@ -346,7 +350,7 @@ test "the clock's section ends with advice on the order just when the error reac
   with_tool(() => {
     write_meteors(errors + List.filled(if is_reset { 4 } else { 0 }, 0s))
     report = run_command("{first} {second}".lower_ascii()).stdout
-    expect report.contains("is corrected to match") and report.contains("reset") == is_reset
+    expect report.contains("is corrected to match") and not report.contains("reset")
     expect report.contains("{advice}\nShared meteors") == is_due
     expect report.contains("clock that's off") == is_due
   })

@@ -48,7 +48,6 @@ fn clock_section(first: Station, second: Station, estimate: Estimate, limits: Li
       + correction_lines(fit)
       + (if fit.is_at_drift_limit(limits) { drift_advice(limits) } else { "" })
       + "  Independent pairs that agree: {fit.support.size}. On the next best gap: {rival}.\n"
-      + (if rival >= limits.min_pairs { reset_advice } else { "" })
       + if fit.largest_error() >= 60s { order_advice(first, second) } else { "" }
     :too_few(pairs) => "Clock: not corrected, so both are taken as they are\n"
       + "  Independent pairs that agree: {pairs}. A correction needs {limits.min_pairs}.\n"

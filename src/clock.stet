@@ -29,9 +29,13 @@ const no_error = ErrorLine { time: Moment.epoch(), offset_seconds: 0.0, drift: 0
 // A line, and independent votes that agree with it, in order of time.
 pub data Fit { line: ErrorLine, support: List<Vote> }
 
-// `rival` is the most independent pairs that agree on some other line.
+// The correction from one jump of the clock to the next. `rival` is the most independent pairs in
+// its reach that agree on some other line.
+pub data Part { fit: Fit, rival: Int }
+
+// The parts are in order of time.
 pub type Estimate =
-  | corrected(fit: Fit, rival: Int)
+  | corrected(parts: List<Part>)
   | too_few(pairs: Int)
   | unclear(pairs: Int, rival: Int)
 
@@ -44,27 +48,70 @@ pub fn ErrorLine.at(self, time: Moment) -> Duration {
     else panic("the offset and the drift are limited")
 }
 
-// The error that pairing allows for, which is none unless there's a correction.
-pub fn Estimate.error_at(self, time: Moment) -> Duration {
-  claim if self is not :corrected(..) { result == 0s }
-  claim if self is :corrected(fit, _) { result == fit.line.at(time) }
-
-  if self is :corrected(fit, _) { fit.line.at(time) } else { 0s }
-}
-
 // The same error, at the moment when the second clock read `reading`.
-pub fn Estimate.error_at_reading(self, reading: Moment) -> Duration {
-  :corrected(fit, _) = self else return 0s
-  Duration.from_float_seconds(fit.line.at(reading).float_seconds() / (1.0 + fit.line.drift))
+fn ErrorLine.at_reading(self, reading: Moment) -> Duration {
+  Duration.from_float_seconds(@at(reading).float_seconds() / (1.0 + @drift))
     else panic("the drift is limited")
 }
 
-// The times of a correction's first and last pairs.
+// A part reaches from the previous part's last pair to the next part's first, leaving out both.
+pub fn is_in_reach(time: Moment, parts: [Part], index: Int) -> Bool {
+  (index == 0 or parts[index - 1].fit.end() < time)
+    and (index == parts.size - 1 or time < parts[index + 1].fit.start())
+}
+
+// The errors that pairing allows for. Between two parts there are two, since nobody knows just when
+// the clock jumped. With no correction, the clocks are taken as they are.
+pub fn Estimate.errors_at(self, time: Moment) -> List<Duration> {
+  claim if self is not :corrected(..) { result == [0s] }
+  claim if self is :corrected(parts) {
+    every error in result {
+      any i in 0..parts.size {
+        is_in_reach(time, parts, i) and error == parts[i].fit.line.at(time)
+      }
+    }
+  }
+
+  claim if self is :corrected(parts) {
+    every i in 0..parts.size {
+      if is_in_reach(time, parts, i) { result.has(parts[i].fit.line.at(time)) }
+    }
+  }
+
+  :corrected(parts) = self else return [0s]
+  var errors = List<Duration>()
+  for i, part in parts {
+    if is_in_reach(time, parts, i) { errors.push(part.fit.line.at(time)) }
+  }
+
+  errors
+}
+
+// The errors that the second clock may have had when it read `reading`.
+pub fn Estimate.errors_at_reading(self, reading: Moment) -> List<Duration> {
+  :corrected(parts) = self else return [0s]
+  errors = parts.map(part => part.fit.line.at_reading(reading))
+  var possible = List<Duration>()
+  for i, error in errors {
+    if is_in_reach(reading - error, parts, i) { possible.push(error) }
+  }
+
+  // A clock that jumped forward skipped some readings, and no part has a better claim to those.
+  if possible.is_empty() { errors } else { possible }
+}
+
+// The times of a fit's first and last pairs.
 pub fn Fit.start(self) -> Moment { @support[0].time }
 pub fn Fit.end(self) -> Moment { @support[@support.size - 1].time }
 
 // The larger of the errors at those two times, whether ahead or behind.
 pub fn Fit.largest_error(self) -> Duration { max(@line.at(@start()).abs(), @line.at(@end()).abs()) }
+
+// How much the second clock gained between this fit's pairs and the next's, measured midway.
+pub fn Fit.jump_to(self, next: Fit) -> Duration {
+  midway = @end() + (next.start() - @end()) / 2
+  next.line.at(midway) - @line.at(midway)
+}
 
 // Whether the pairs drift as fast as the limit allows, so that the real drift may be faster.
 pub fn Fit.is_at_drift_limit(self, limits: Limits) -> Bool {
@@ -86,18 +133,19 @@ pub spec fn are_independent(votes: [Vote]) -> Bool {
   }
 }
 
-pub fn estimate(votes: [Vote], limits: Limits) -> Estimate {
-  claim if result is :corrected(fit, _) {
-    fit.support.size >= limits.min_pairs and are_independent(fit.support)
-  }
-
-  claim if result is :corrected(fit, _) {
-    every vote in fit.support {
-      votes.has(vote) and (vote.gap - fit.line.at(vote.time)).abs() <= limits.tolerance
+// The part has enough independent pairs of its own, which agree with its line and stand out.
+pub spec fn is_earned(part: Part, votes: [Vote], limits: Limits) -> Bool {
+  part.fit.support.size >= limits.min_pairs
+    and part.fit.support.size > 2 * part.rival
+    and are_independent(part.fit.support)
+    and every vote in part.fit.support {
+      votes.has(vote) and (vote.gap - part.fit.line.at(vote.time)).abs() <= limits.tolerance
     }
-  }
+}
 
-  claim if result is :corrected(fit, rival) { fit.support.size > 2 * rival }
+// Supposes that the clock didn't jump, so a correction has one part.
+pub fn estimate(votes: [Vote], limits: Limits) -> Estimate {
+  claim if result is :corrected(parts) { parts.size == 1 and is_earned(parts[0], votes, limits) }
   claim if result is :too_few(pairs) { pairs < limits.min_pairs }
 
   // The closest line may drop the very pair that the correction needs.
@@ -118,7 +166,7 @@ inline fn estimate_by(placing: Placing, votes: [Vote], limits: Limits) -> Estima
   // shows how many. It also catches a clock that was reset partway through the night.
   others = votes.filter(vote => not vote.agrees_with(best.line, limits.tolerance))
   rival = best_fit(placing, others, limits).support.size
-  if pairs <= 2 * rival { :unclear(pairs, rival) } else { :corrected(best, rival) }
+  if pairs <= 2 * rival { :unclear(pairs, rival) } else { :corrected([Part { fit: best, rival }]) }
 }
 
 fn best_fit(placing: Placing, votes: [Vote], limits: Limits) -> Fit {

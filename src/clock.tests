@@ -10,6 +10,11 @@ fn votes_of(points: [(Duration, Duration)]) -> List<Vote> {
 
 fn estimate_of(points: [(Duration, Duration)]) -> Estimate { estimate(votes_of(points), usual) }
 
+fn Estimate.error_at(self, time: Moment) -> Duration {
+  [error] = @errors_at(time) else panic("a steady clock has one error at a time")
+  error
+}
+
 fn scattered(count: Int, seed: Int) -> List<(Duration, Duration)> {
   var rng = random.new(seed)
   List.filled_by(count, _ => (1s * rng.below(36_000), 1ms * rng.between(-600_000, 600_000)))
@@ -17,7 +22,7 @@ fn scattered(count: Int, seed: Int) -> List<(Duration, Duration)> {
 
 test "three pairs with one gap correct the clock, and two don't" {
   found = estimate_of([(0h, 42s), (1h, 42s), (2h, 42s), (3h, -300s)])
-  expect found is :corrected(fit, 1) and fit.support.size == 3
+  expect found is :corrected([Part { fit, rival: 1 }]) and fit.support.size == 3
   expect found.error_at(dusk + 5h) == 42s
   expect estimate_of([(0h, 42s), (1h, 42s), (3h, -300s)]) == :too_few(2)
   expect estimate_of([]) == :too_few(0)
@@ -49,14 +54,15 @@ test "a drift beyond the limit isn't followed" {
 test "the fitted drift stops at the limit" {
   way = each(1, -1)
   found = estimate_of([(0s, 0s), (10s, 100ms * way), (20s, 200ms * way)])
-  expect found is :corrected(fit, _) and (fit.line.drift * 3600.0).is_near(2.0 * F64(way), 1e-9)
+  expect found is :corrected([Part { fit, .. }])
+    and (fit.line.drift * 3600.0).is_near(2.0 * F64(way), 1e-9)
 }
 
 test "pairs that drift beyond the limit are noticed, whether the clock gains or loses" {
   way = each(1, -1)
   (hourly_drift, is_beyond) = each((0s, false), (1990ms, false), (2010ms, true), (2200ms, true))
   found = estimate_of(List.filled_by(4, i => (1h * i, 42s + hourly_drift * way * i)))
-  expect found is :corrected(fit, _) and fit.is_at_drift_limit(usual) == is_beyond
+  expect found is :corrected([Part { fit, .. }]) and fit.is_at_drift_limit(usual) == is_beyond
 }
 
 test "the fewest pairs are enough at any drift within the limit" {
@@ -77,18 +83,20 @@ test "a pair agrees if its gap is within the tolerance on either side" {
 test "a stray gap just below the true one doesn't hide it" {
   steady = Limits { ..usual, max_drift: 0.0 }
   votes = votes_of([(0h, 42s - 100ms * each(11..50)), (1h, 42s), (2h, 42s), (3h, 42s)])
-  expect estimate(votes, steady) is :corrected(fit, 1) and fit.line.at(dusk) == 42s
+  expect estimate(votes, steady) is :corrected([Part { fit, rival: 1 }])
+    and fit.line.at(dusk) == 42s
 }
 
 test "a stray gap near four true ones doesn't cost the night its correction" {
   true_pairs = [(153m, 41150ms), (256m, 40580ms), (363m, 39980ms), (370m, 39940ms)]
   found = estimate(votes_of([(12m, 39380ms)] + true_pairs), Limits { ..usual, min_pairs: 4 })
-  expect found is :corrected(fit, 1) and fit.support.map(vote => vote.first) == [1, 2, 3, 4]
+  expect found is :corrected([Part { fit, rival: 1 }])
+    and fit.support.map(vote => vote.first) == [1, 2, 3, 4]
 }
 
 test "four pairs that agree are enough, though the line that's closest to them leaves one out" {
   votes = votes_of([(0h, 42400ms), (1h, 41600ms), (2h, 42400ms), (3h, 42400ms)])
-  expect estimate(votes, Limits { ..usual, min_pairs: 4 }) is :corrected(_, 0)
+  expect estimate(votes, Limits { ..usual, min_pairs: 4 }) is :corrected([Part { rival: 0, .. }])
 }
 
 test "if the best gap's pairs are all counted, so are the next best's" {
@@ -96,12 +104,38 @@ test "if the best gap's pairs are all counted, so are the next best's" {
   best = [(0h, 41330ms), (1h, 41330ms), (2h, 40670ms), (3h, 41330ms), (4h, 41330ms)]
   next = [(5h, 100450ms), (6h, 99550ms), (7h, 100450ms)]
   expect estimate_of(best[..] + next) == :unclear(5, 3)
-  expect estimate_of(best[..] + next[..2]) is :corrected(_, 2)
+  expect estimate_of(best[..] + next[..2]) is :corrected([Part { rival: 2, .. }])
 }
 
 test "with no correction, there's no error by either clock" {
   found = each(Estimate.too_few(2), :unclear(6, 4))
-  expect found.error_at(dusk) == 0s and found.error_at_reading(dusk) == 0s
+  expect found.errors_at(dusk) == [0s] and found.errors_at_reading(dusk) == [0s]
+}
+
+test "both lines count between two parts' pairs, and elsewhere only the part's own" {
+  found = Estimate.corrected([
+    sky.part(0h, 1h, 42.0, 42.0),
+    sky.part(2h, 3h, 0.0, 0.0),
+    sky.part(4h, 5h, -7.0, -7.0),
+  ])
+
+  for after_dusk in [-9h, 0h, 1h] { expect found.errors_at(dusk + after_dusk) == [42s] }
+  for after_dusk in [1h + 1ms, 2h - 1ms] { expect found.errors_at(dusk + after_dusk) == [42s, 0s] }
+  for after_dusk in [2h, 3h] { expect found.errors_at(dusk + after_dusk) == [0s] }
+  for after_dusk in [3h + 1ms, 4h - 1ms] { expect found.errors_at(dusk + after_dusk) == [0s, -7s] }
+  for after_dusk in [4h, 5h, 19h] { expect found.errors_at(dusk + after_dusk) == [-7s] }
+}
+
+test "a reading that a jump repeated or skipped may have had either error" {
+  back = Estimate.corrected([sky.part(0h, 3h, 7200.0, 7200.0), sky.part(4h, 8h, 0.0, 0.0)])
+  expect back.errors_at_reading(dusk + 3h) == [2h]
+  expect back.errors_at_reading(dusk + 5h) == [2h, 0s]
+  expect back.errors_at_reading(dusk + 6h) == [0s]
+
+  forward = Estimate.corrected([sky.part(0h, 3h, 0.0, 0.0), sky.part(4h, 8h, 7200.0, 7200.0)])
+  expect forward.errors_at_reading(dusk + 3h + 30m) == [0s]
+  expect forward.errors_at_reading(dusk + 4h + 30m) == [0s, 2h]
+  expect forward.errors_at_reading(dusk + 5h + 30m) == [2h]
 }
 
 test "a drifting clock is followed through jitter and chance pairs" (
@@ -159,7 +193,7 @@ test "a clock that was reset gets no correction, unless one part far outweighs t
   after = List.filled_by(4, i => (5h + 10m * i, 0s))
   expect estimate_of(before + after) == :unclear(6, 4)
   expect estimate_of(before + after[..3]) == :unclear(6, 3)
-  expect estimate_of(before[..5] + after[..2]) is :corrected(_, 2)
+  expect estimate_of(before[..5] + after[..2]) is :corrected([Part { rival: 2, .. }])
 }
 
 test "votes that are thousands of years apart don't stall the search" {

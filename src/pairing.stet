@@ -56,12 +56,7 @@ pub fn pair(cameras: Cameras, firsts: [Streak], seconds: [Streak], limits: Limit
   // Two streaks that pass every test are never both left unpaired.
   claim every i in 0..firsts.size {
     every j in 0..seconds.size {
-      if are_together(
-        firsts[i],
-        seconds[j],
-        result.clock.error_at(firsts[i].start()),
-        limits.tolerance,
-      )
+      if are_together_by(result.clock, firsts[i], seconds[j], limits.tolerance)
           and solve(cameras, firsts[i], seconds[j]) returns :meteor(path)
           and timing_miss(path, result.clock) <= limits.tolerance {
         any meteor in result.meteors { meteor.first == i or meteor.second == j }
@@ -69,18 +64,22 @@ pub fn pair(cameras: Cameras, firsts: [Streak], seconds: [Streak], limits: Limit
     }
   }
 
-  claim if result.clock is :corrected(fit, _) {
-    fit.support.size >= limits.min_pairs and clock.are_independent(fit.support)
+  claim if result.clock is :corrected(parts) {
+    every part in parts {
+      part.fit.support.size >= limits.min_pairs and clock.are_independent(part.fit.support)
+    }
   }
 
-  // Each pair behind a correction is two real streaks that pass the geometry, and agrees with it.
-  claim if result.clock is :corrected(fit, _) {
-    every vote in fit.support {
-      0 <= vote.first < firsts.size
-        and 0 <= vote.second < seconds.size
-        and solve(cameras, firsts[vote.first], seconds[vote.second]) is :meteor(path)
-        and is_vote_of(vote, path, limits.max_offset)
-        and (vote.gap - fit.line.at(vote.time)).abs() <= limits.tolerance
+  // Each pair behind a part is two real streaks that pass the geometry, and agrees with its line.
+  claim if result.clock is :corrected(parts) {
+    every part in parts {
+      every vote in part.fit.support {
+        0 <= vote.first < firsts.size
+          and 0 <= vote.second < seconds.size
+          and solve(cameras, firsts[vote.first], seconds[vote.second]) is :meteor(path)
+          and is_vote_of(vote, path, limits.max_offset)
+          and (vote.gap - part.fit.line.at(vote.time)).abs() <= limits.tolerance
+      }
     }
   }
 
@@ -108,6 +107,16 @@ pub fn pair(cameras: Cameras, firsts: [Streak], seconds: [Streak], limits: Limit
 // ahead.
 fn are_together(first: Streak, second: Streak, error: Duration, slack: Duration) -> Bool {
   second.start() - error <= first.end() + slack and first.start() <= second.end() - error + slack
+}
+
+// The same, by any line that reaches the first streak.
+spec fn are_together_by(
+  estimate: Estimate,
+  first: Streak,
+  second: Streak,
+  slack: Duration,
+) -> Bool {
+  any error in estimate.errors_at(first.start()) { are_together(first, second, error, slack) }
 }
 
 // Only a pair that could be a meteor votes for its gap. Otherwise two aircraft's beacons, flashing
@@ -158,7 +167,7 @@ fn gather_candidates(
 
   claim every i in 0..firsts.size {
     every j in 0..seconds.size {
-      if are_together(firsts[i], seconds[j], estimate.error_at(firsts[i].start()), tolerance) {
+      if are_together_by(estimate, firsts[i], seconds[j], tolerance) {
         any each in result { each.first == i and each.second == j }
       }
     }
@@ -166,9 +175,9 @@ fn gather_candidates(
 
   var candidates = List<Candidate>()
   for i, first in firsts {
-    error = estimate.error_at(first.start())
+    errors = estimate.errors_at(first.start())
     for j, second in seconds {
-      if are_together(first, second, error, tolerance) {
+      if errors.any(error => are_together(first, second, error, tolerance)) {
         candidates.push(Candidate { first: i, second: j, verdict: solve(cameras, first, second) })
       }
     }
@@ -178,11 +187,18 @@ fn gather_candidates(
 }
 
 // How far apart the cameras put the meteor's passing of one point, once the clock is corrected.
+// Between two parts, it goes by the nearer line.
 pub fn timing_miss(path: Trajectory, estimate: Estimate) -> Duration {
-  claim result
-    == max(path.gap - estimate.error_at(path.start), estimate.error_at(path.start) - path.gap)
+  claim any error in estimate.errors_at(path.start) {
+    result == max(path.gap - error, error - path.gap)
+  }
 
-  (path.gap - estimate.error_at(path.start)).abs()
+  claim every error in estimate.errors_at(path.start) {
+    result <= max(path.gap - error, error - path.gap)
+  }
+
+  misses = estimate.errors_at(path.start).map(error => (path.gap - error).abs())
+  misses.min() else panic("the parts' reaches cover the night")
 }
 
 // The candidates that pass every test, with the closest agreement in timing and speed first.

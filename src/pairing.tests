@@ -18,7 +18,8 @@ test "meteors are paired across a clock that's off and drifting" {
   firsts = flights.map(flight => flight.seen(west))
   seconds = flights.map(flight => flight.seen(east, offset + (flight.start - dusk) / 3600))
   expect pairs_of(firsts, seconds) == [(0, 0), (1, 1), (2, 2), (3, 3), (4, 4)]
-  expect (pairing_of(firsts, seconds).clock.error_at(dusk + 4h) - offset - 4s).abs() < 1ms
+  expect pairing_of(firsts, seconds).clock.errors_at(dusk + 4h) is [error]
+    and (error - offset - 4s).abs() < 1ms
 }
 
 test "with too few pairs, the clocks are used as they are" {

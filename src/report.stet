@@ -2,7 +2,7 @@
 import printf
 import time
 import unicode
-import ./clock { Estimate, Fit, Limits }
+import ./clock { Estimate, Fit, Limits, Part }
 import ./earth { Place }
 import ./pairing { Meteor, Pairing }
 import ./pieces
@@ -42,13 +42,7 @@ const rough_drift_warning =
 
 fn clock_section(first: Station, second: Station, estimate: Estimate, limits: Limits) -> Text {
   match estimate {
-    :corrected(
-      fit, rival,
-    ) => "Clock: {safe(second.name)} is corrected to match {safe(first.name)}\n"
-      + correction_lines(fit)
-      + (if fit.is_at_drift_limit(limits) { drift_advice(limits) } else { "" })
-      + "  Independent pairs that agree: {fit.support.size}. On the next best gap: {rival}.\n"
-      + if fit.largest_error() >= 60s { order_advice(first, second) } else { "" }
+    :corrected(parts) => correction_text(first, second, parts, limits)
     :too_few(pairs) => "Clock: not corrected, so both are taken as they are\n"
       + "  Independent pairs that agree: {pairs}. A correction needs {limits.min_pairs}.\n"
       + limits_advice(limits)
@@ -58,6 +52,18 @@ fn clock_section(first: Station, second: Station, estimate: Estimate, limits: Li
       + limits_advice(limits)
       + reset_advice
   }
+}
+
+fn correction_text(first: Station, second: Station, parts: [Part], limits: Limits) -> Text {
+  count = if parts.size > 1 { ", in {parts.size} parts" } else { "" }
+  var section = "Clock: {safe(second.name)} is corrected to match {safe(first.name)}{count}\n"
+  for i, part in parts {
+    if i > 0 { section.add(jump_line(parts[i - 1].fit, part.fit)) }
+    section.add(part_lines(part, limits))
+  }
+
+  if parts.any(part => part.fit.largest_error() >= 60s) { section.add(order_advice(first, second)) }
+  section
 }
 
 // A clock that's beyond either limit leaves too few pairs on a quiet night, and only chance ones on
@@ -78,13 +84,22 @@ fn order_advice(first: Station, second: Station) -> Text {
 }
 
 // Gives the error at the first and last pairs, since it's only measured between them.
-fn correction_lines(fit: Fit) -> Text {
+fn part_lines(part: Part, limits: Limits) -> Text {
+  fit = part.fit
   from = fit.start()
   to = fit.end()
   "  {error_text(fit.line.at(from))} at {time.format_ms(from)}\n"
     + "  {error_text(fit.line.at(to))} at {time.format_ms(to)}\n"
     + "  Drift: {signed(fit.line.drift * 3600.0, 2)} s an hour\n"
-    + if to - from < 30m { rough_drift_warning } else { "" }
+    + (if to - from < 30m { rough_drift_warning } else { "" })
+    + (if fit.is_at_drift_limit(limits) { drift_advice(limits) } else { "" })
+    + "  Independent pairs that agree: {fit.support.size}. On the next best gap: {part.rival}.\n"
+}
+
+fn jump_line(before: Fit, after: Fit) -> Text {
+  jump = before.jump_to(after)
+  "  Jump: {seconds_text(jump.abs())} {if jump > 0s { "forward" } else { "back" }}, "
+    + "between {time.format_ms(before.end())} and {time.format_ms(after.start())}\n"
 }
 
 fn error_text(error: Duration) -> Text {

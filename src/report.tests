@@ -27,8 +27,7 @@ test "each reason has its own words, and names the right partner" {
     (:rejected(1, :climbing), "coincidence with E1: the path would climb"),
   ]
 
-  line = clock.ErrorLine { time: sky.dusk, offset_seconds: 0.0, drift: 0.0 }
-  corrected = Estimate.corrected(Fit { line, support: [] }, 0)
+  corrected = Estimate.corrected([sky.part(0h, 1h, 0.0, 0.0)])
   uncorrected = each(Estimate.too_few(0), :unclear(4, 4))
   for (reason, words) in cases {
     expect reason_text(reason, other, corrected) == words
@@ -37,21 +36,48 @@ test "each reason has its own words, and names the right partner" {
   }
 }
 
-// The clock's section for a correction whose error goes from `from` to `to` seconds over `span`.
-fn section_for(span: Duration, from: F64, to: F64) -> Text {
-  drift = (to - from) / span.float_seconds()
-  line = clock.ErrorLine { time: sky.dusk, offset_seconds: from, drift }
-  support = List.filled_by(4, i => {
-    when = sky.dusk + span * i / 3
-    clock.Vote { first: i, second: i, time: when, gap: line.at(when) }
-  })
-
+fn section_of(parts: List<Part>) -> Text {
   clock_section(
     Station { name: "West", place: sky.west, streaks: [] },
     Station { name: "East", place: east, streaks: [] },
-    :corrected(Fit { line, support }, 0),
+    :corrected(parts),
     sky.usual,
   )
+}
+
+// The clock's section for a correction whose error goes from `from` to `to` seconds over `span`.
+fn section_for(span: Duration, from: F64, to: F64) -> Text {
+  section_of([sky.part(0s, span, from, to)])
+}
+
+test "each part has its own lines, and a jump is measured midway between two" {
+  parts = [
+    sky.part(0h, 1h, 70.0, 71.0),
+    Part { ..sky.part(3h, 3h + 15m, 80.0, 79.0), rival: 1 },
+    sky.part(3h + 45m, 5h, 0.0, 0.0),
+  ]
+
+  expect section_of(parts) == """
+    Clock: East is corrected to match West, in 3 parts
+      70.00 s ahead at 2026-12-14T12:00:00.000Z
+      71.00 s ahead at 2026-12-14T13:00:00.000Z
+      Drift: +1.00 s an hour
+      Independent pairs that agree: 4. On the next best gap: 0.
+      Jump: 12.00 s forward, between 2026-12-14T13:00:00.000Z and 2026-12-14T15:00:00.000Z
+      80.00 s ahead at 2026-12-14T15:00:00.000Z
+      79.00 s ahead at 2026-12-14T15:15:00.000Z
+      Drift: -4.00 s an hour
+      The pairs span under 30 minutes, so the drift is rough. Meteors far from them may be missed.
+      If the drift may be over 2 s an hour, raise --max-drift.
+      Independent pairs that agree: 4. On the next best gap: 1.
+      Jump: 78.00 s back, between 2026-12-14T15:15:00.000Z and 2026-12-14T15:45:00.000Z
+      0.00 s ahead at 2026-12-14T15:45:00.000Z
+      0.00 s ahead at 2026-12-14T17:00:00.000Z
+      Drift: +0.00 s an hour
+      Independent pairs that agree: 4. On the next best gap: 0.
+      If it's West's clock that's off, name East first. The paths depend on it.
+
+    """
 }
 
 test "pairs that span just 30 minutes are enough for the drift" {

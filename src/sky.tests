@@ -1,5 +1,5 @@
 // A made-up sky for the tests: flights with known paths, and the streaks that cameras see of them.
-import ./clock { Limits }
+import ./clock { ErrorLine, Fit, Limits, Part, Vote }
 import ./earth { Place, turned_east }
 import ./streak { Sample, Streak }
 import ./trajectory { Cameras }
@@ -16,6 +16,19 @@ pub const west = place(-34.2, 141.0, 0.05)
 pub const east = place(-34.2, 142.0, 0.05)
 pub const cameras = Cameras { first: west, second: east, min_angle: 10.0 }
 pub const usual = Limits { max_offset: 10m, max_drift: 2.0, tolerance: 500ms, min_pairs: 3 }
+
+// A part with four pairs, from `start` to `end` after dusk, whose error goes from `from` to `to`
+// seconds.
+pub fn part(start: Duration, end: Duration, from: F64, to: F64) -> Part {
+  drift = (to - from) / (end - start).float_seconds()
+  line = ErrorLine { time: dusk + start, offset_seconds: from, drift }
+  support = List.filled_by(4, i => {
+    time = line.time + (end - start) * i / 3
+    Vote { first: i, second: i, time, gap: line.at(time) }
+  })
+
+  Part { fit: Fit { line, support }, rival: 0 }
+}
 
 // By default, a meteor that flies south between the cameras.
 pub data Flight {

@@ -97,9 +97,9 @@ pub fn list(side: Side, station: Station, found: Pairing, tolerance: Duration) -
     }
 
     if is_paired(side, i, found) { continue }
-    clock_error = if side == :second { found.clock.error_at_reading(streak.start()) } else { 0s }
-    up = earth.turned_east(station.place.up(), -earth.turn_in(clock_error))
-    unpaired.push(Unpaired { streak: i, reason: likeliest(appearance(streak, up), clues.get(i)) })
+    errors = if side == :second { found.clock.errors_at_reading(streak.start()) } else { [0s] }
+    ups = errors.map(error => earth.turned_east(station.place.up(), -earth.turn_in(error)))
+    unpaired.push(Unpaired { streak: i, reason: likeliest(appearance(streak, ups), clues.get(i)) })
   }
 
   unpaired
@@ -120,11 +120,12 @@ fn likeliest(looks: Reason?, clue: Clue?) -> Reason {
   looks else clue?.reason else :alone
 }
 
-// Returns none for a streak that looks like a meteor.
-fn appearance(streak: Streak, up: earth.Vector) -> Reason? {
+// Returns none for a streak that looks like a meteor. `ups` has the zenith by each error that the
+// clock may have had.
+fn appearance(streak: Streak, ups: [earth.Vector]) -> Reason? {
   claim result is none | some(:below_horizon | :aircraft | :insect | :too_short)
 
-  if streak.samples.all(sample => earth.is_below_horizon(sample.direction, up)) {
+  if ups.all(up => streak.samples.all(sample => earth.is_below_horizon(sample.direction, up))) {
     return :below_horizon
   }
 

@@ -26,8 +26,12 @@ pub data ErrorLine { time: Moment, offset_seconds: F64, drift: F64 }
 
 const no_error = ErrorLine { time: Moment.epoch(), offset_seconds: 0.0, drift: 0.0 }
 
+// How a line is drawn through a band of votes. The closest line is nearer the truth, but may leave
+// some of them out. The band's middle keeps them all, but chance votes at its edge pull it aside.
+pub type Placing = closest | middle
+
 // A line, and independent votes that agree with it, in order of time.
-pub data Fit { line: ErrorLine, support: List<Vote> }
+pub data Fit { line: ErrorLine, placing: Placing, support: List<Vote> }
 
 // The correction from one jump of the clock to the next. `rival` is the most independent pairs in
 // its reach that agree on some other line.
@@ -118,8 +122,12 @@ pub fn Fit.is_at_drift_limit(self, limits: Limits) -> Bool {
   least_squares(@support, limits).drift.abs() >= limits.steepest()
 }
 
-fn Vote.agrees_with(self, line: ErrorLine, tolerance: Duration) -> Bool {
+pub fn Vote.agrees_with(self, line: ErrorLine, tolerance: Duration) -> Bool {
   (@gap - line.at(@time)).abs() <= tolerance
+}
+
+pub fn Vote.is_independent_after(self, earlier: Vote) -> Bool {
+  @first != earlier.first and @second != earlier.second and @time - earlier.time >= min_spacing
 }
 
 // No two of the votes share a streak, or come within 10 seconds of each other.
@@ -153,21 +161,23 @@ pub fn estimate(votes: [Vote], limits: Limits) -> Estimate {
   if closest is :corrected(..) { closest } else { estimate_by(:middle, votes, limits) }
 }
 
-// How a line is drawn through a band of votes. The closest line is nearer the truth, but may leave
-// some of them out. The band's middle keeps them all, but chance votes at its edge pull it aside.
-type Placing = closest | middle
-
 inline fn estimate_by(placing: Placing, votes: [Vote], limits: Limits) -> Estimate {
   best = best_fit(placing, votes, limits)
   pairs = best.support.size
   if pairs < limits.min_pairs { return :too_few(pairs) }
 
-  // On a crowded night, a few chance pairs always line up. The best line through the other votes
-  // shows how many. It also catches a clock that was reset partway through the night.
-  others = votes.filter(vote => not vote.agrees_with(best.line, limits.tolerance))
-  rival = best_fit(placing, others, limits).support.size
-  if pairs <= 2 * rival { :unclear(pairs, rival) } else { :corrected([Part { fit: best, rival }]) }
+  part = Part { fit: best, rival: best.rival_among(votes, limits) }
+  if part.stands_out() { :corrected([part]) } else { :unclear(pairs, part.rival) }
 }
+
+// On a crowded night, a few chance pairs always line up. The best line through the other votes
+// shows how many. It also catches a jump among the votes.
+pub fn Fit.rival_among(self, votes: [Vote], limits: Limits) -> Int {
+  others = votes.filter(vote => not vote.agrees_with(@line, limits.tolerance))
+  best_fit(@placing, others, limits).support.size
+}
+
+pub fn Part.stands_out(self) -> Bool { @fit.support.size > 2 * @rival }
 
 fn best_fit(placing: Placing, votes: [Vote], limits: Limits) -> Fit {
   claim are_independent(result.support)
@@ -184,7 +194,7 @@ fn best_fit(placing: Placing, votes: [Vote], limits: Limits) -> Fit {
     }
   }
 
-  Fit { line, support: support_for(line, votes, limits.tolerance) }
+  Fit { line, placing, support: support_for(line, votes, limits.tolerance) }
 }
 
 fn support_for(line: ErrorLine, votes: [Vote], tolerance: Duration) -> List<Vote> {
@@ -260,7 +270,7 @@ fn fullest_band(votes: [Vote], limits: Limits) -> ErrorLine {
 }
 
 // The sum of the squares of the votes' misses from the line that's closest to them.
-fn scatter_of(votes: [Vote], limits: Limits) -> F64 {
+pub fn scatter_of(votes: [Vote], limits: Limits) -> F64 {
   line = least_squares(votes, limits)
   votes.sum(vote => (vote.gap - line.at(vote.time)).float_seconds().powi(2))
 }

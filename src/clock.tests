@@ -1,12 +1,5 @@
 import random
-import ./sky { dusk, usual }
-
-// Votes that share no streak, from times after dusk and gaps.
-fn votes_of(points: [(Duration, Duration)]) -> List<Vote> {
-  List.filled_by(points.size, i => {
-    Vote { first: i, second: i, time: dusk + points[i].0, gap: points[i].1 }
-  })
-}
+import ./sky { dusk, usual, votes_of }
 
 fn estimate_of(points: [(Duration, Duration)]) -> Estimate { estimate(votes_of(points), usual) }
 
@@ -188,7 +181,7 @@ test "chance pairs that line up on a crowded night correct nothing" {
   expect estimate_of(scattered(1000, each(0..5))) is :unclear(..)
 }
 
-test "a clock that was reset gets no correction, unless one part far outweighs the other" {
+test "no one line corrects a clock that was reset, unless one part far outweighs the other" {
   before = List.filled_by(6, i => (10m * i, 42s))
   after = List.filled_by(4, i => (5h + 10m * i, 0s))
   expect estimate_of(before + after) == :unclear(6, 4)

@@ -265,16 +265,28 @@ test "a report says that its findings depend on the clocks just when there's no 
   })
 }
 
-test "a clock that was reset is pointed out" with scenarios {
+test "a clock that was reset is followed, or pointed out if a part is too thin" with scenarios {
   with_tool(() => {
-    write_meteors([42s, 42s, 42s, 42s, 0s, 0s, 0s, 0s])
-    expect prints("", "agree: 4. On the next best gap: 4.\n  Neither stands out")
+    write_meteors([42s, 42s, 42s, 0s, 0s, 0s, 0s])
+    expect prints("", "agree: 4. On the next best gap: 3.\n  Neither stands out")
     expect prints("", "Shared meteors: 4\n  The clocks are unchecked")
-    expect prints("", "may be a chance pair.\n  W4 + E4")
+    expect prints("", "may be a chance pair.\n  W3 + E3")
 
     write_meteors(List.filled_by(13, i => if i < 9 { 42s } else { 0s }))
-    expect prints("", "agree: 9. On the next best gap: 4.\n") and not prints("", "reset")
+    expect prints("", "in 2 parts\n") and prints("", "Shared meteors: 13\n")
   })
+}
+
+test "a clock that jumps is corrected in parts" with scenarios {
+  expect_golden_report(each("one_jump", "there_and_back", "small_jump"))
+}
+
+test "either line pairs streaks between two parts, and neither does in the other" with scenarios {
+  expect_golden_report("between_parts")
+}
+
+test "two gaps that take turns aren't a jump" with scenarios {
+  expect_golden_report("gaps_that_alternate")
 }
 
 test "a report with a correction doesn't advise running parts separately" with scenarios {

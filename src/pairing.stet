@@ -1,5 +1,6 @@
 // Finds the meteors that two stations shared. Streaks are named by their positions in their lists.
 import ./clock { Estimate, Limits, Vote }
+import ./jumps
 import ./streak { Streak }
 import ./trajectory { Cameras, Trajectory, Verdict, solve }
 
@@ -97,7 +98,7 @@ pub fn pair(cameras: Cameras, firsts: [Streak], seconds: [Streak], limits: Limit
   )
 
   votes = gather_votes(cameras, firsts, seconds, limits.max_offset)
-  estimate = clock.estimate(votes, limits)
+  estimate = jumps.follow(votes, limits)
   candidates = gather_candidates(cameras, firsts, seconds, estimate, limits.tolerance)
   meteors = one_to_one(ranked(candidates, estimate, limits.tolerance))
   Pairing { votes, clock: estimate, candidates, meteors }

@@ -17,6 +17,13 @@ pub const east = place(-34.2, 142.0, 0.05)
 pub const cameras = Cameras { first: west, second: east, min_angle: 10.0 }
 pub const usual = Limits { max_offset: 10m, max_drift: 2.0, tolerance: 500ms, min_pairs: 3 }
 
+// Votes that share no streak, from times after dusk and gaps.
+pub fn votes_of(points: [(Duration, Duration)]) -> List<Vote> {
+  List.filled_by(points.size, i => {
+    Vote { first: i, second: i, time: dusk + points[i].0, gap: points[i].1 }
+  })
+}
+
 // A part with four pairs, from `start` to `end` after dusk, whose error goes from `from` to `to`
 // seconds.
 pub fn part(start: Duration, end: Duration, from: F64, to: F64) -> Part {
@@ -27,7 +34,7 @@ pub fn part(start: Duration, end: Duration, from: F64, to: F64) -> Part {
     Vote { first: i, second: i, time, gap: line.at(time) }
   })
 
-  Part { fit: Fit { line, support }, rival: 0 }
+  Part { fit: Fit { line, placing: :closest, support }, rival: 0 }
 }
 
 // By default, a meteor that flies south between the cameras.

@@ -1,0 +1,175 @@
+import random
+import ./sky { dusk, usual, votes_of }
+
+// `count` pairs with one gap, 10 minutes apart, from `start` after dusk.
+fn run(count: Int, start: Duration, gap: Duration) -> List<(Duration, Duration)> {
+  List.filled_by(count, i => (start + 10m * i, gap))
+}
+
+// Each part's pairs, and its next best gap's. It's empty if there's no correction.
+fn counts_of(votes: [Vote], limits: Limits = usual) -> List<(Int, Int)> {
+  :corrected(parts) = follow(votes, limits) else return []
+  parts.map(part => (Int(part.fit.support.size), part.rival))
+}
+
+fn counts(points: [(Duration, Duration)], limits: Limits = usual) -> List<(Int, Int)> {
+  counts_of(votes_of(points), limits)
+}
+
+const no_drift = Limits { ..usual, max_drift: 0.0 }
+
+test "each part needs the minimum of its own, and otherwise the night is judged as a whole" {
+  expect counts(run(3, 0h, 42s) + run(3, 1h, 0s)) == [(3, 0), (3, 0)]
+  expect counts(run(5, 0h, 42s) + run(2, 1h, 0s)) == [(5, 2)]
+  expect follow(votes_of(run(2, 0h, 42s) + run(4, 1h, 0s)), usual) == :unclear(4, 2)
+  expect follow(votes_of(run(2, 0h, 42s) + run(2, 1h, 0s)), usual) == :too_few(2)
+}
+
+test "a clock may jump any number of times, and come back to a line that it left" {
+  points = List.filled_by(10, i => run(3, 1h * i, 42s * (i % 2))).join([])
+  expect counts(points.reversed()) == List.filled(10, (3, 0))
+}
+
+test "a pair between two parts is a rival to both" {
+  expect counts(run(3, 0h, 42s) + [(50m, 99s)] + run(3, 2h, 0s)) == [(3, 1), (3, 1)]
+  expect counts(run(5, 0h, 42s) + run(2, 1h, 99s) + run(5, 2h, 0s)) == [(5, 2), (5, 2)]
+  (before, after) = each((4, 5), (5, 4))
+  expect counts(run(before, 0h, 42s) + run(2, 1h, 99s) + run(after, 2h, 0s)).is_empty()
+}
+
+test "a pair on one part's line is a rival inside another part" {
+  expect counts(run(3, 0h, 42s) + run(3, 1h, 0s) + [(75m, 42s)]) == [(3, 0), (3, 1)]
+}
+
+test "pairs on either side of a jump have to be 10 s apart" {
+  expect counts(run(3, 0h, 42s) + run(3, 20m + 10s, 0s)) == [(3, 0), (3, 0)]
+  expect counts(run(3, 0h, 42s) + run(3, 20m + 9999ms, 0s)).is_empty()
+
+  // The part that can spare a pair gives it up.
+  expect counts(run(3, 0h, 42s) + run(4, 20m + 5s, 0s)) == [(3, 1), (3, 0)]
+  expect counts(run(4, 0h, 42s) + run(3, 30m + 5s, 0s)) == [(3, 0), (3, 1)]
+}
+
+test "a streak counts for only one part, however many lie between" {
+  var votes = votes_of(run(3, 0h, 42s) + run(3, 1h, 0s) + run(4, 2h, 99s))
+  if each(true, false) { votes[7].first = 1 } else { votes[7].second = 1 }
+  expect counts_of(votes) == [(3, 0), (3, 0), (3, 0)]
+  expect counts_of(votes[..9]).size < 3
+}
+
+test "a jump has to be over twice the tolerance" {
+  // Each part's gaps are spread too widely for one line to take in both.
+  way = each(1, -1)
+  (jump, is_real) = each((1000ms, false), (1001ms, true))
+  spread = [(0h, 400ms), (1h, -400ms), (2h, 400ms), (3h, -400ms)]
+  points = spread[..] + spread.map(((time, gap)) => (time + 4h, gap + jump * way))
+  expect (counts(points, no_drift).size == 2) == is_real
+}
+
+test "each part needs the minimum of pairs that the other's line can't explain" {
+  // The first part's line drifts down through the second's first gap and beyond, or the reverse.
+  falling = [(0h, 6s), (1h, 5s), (2h, 4s), (3h, 3s)]
+  level = List.filled_by(3, i => (4h + 1h * i, 0s))
+  way = each(1, -1)
+  points = (falling[..] + level).map(((time, gap)) => (time * way, gap))
+  expect counts(points).size < 2
+  expect counts(points + [(7h * way, 0s)]).size == 2
+}
+
+test "one line that takes in every pair beats two" {
+  expect counts(run(3, 0h, 0s) + run(3, 2h, 1500ms) + [(5h, 99s)]) == [(6, 1)]
+}
+
+test "a pair that fits both lines goes where it's straighter" {
+  (gap, expected) = each((550ms, [(5, 0), (4, 0)]), (650ms, [(4, 0), (5, 0)]))
+  expect counts(run(4, 0h, 0s) + [(1h, gap)] + run(4, 2h, 1200ms), no_drift) == expected
+}
+
+// A few pairs on each of up to three lines, with up to three strays. Some come close together, some
+// share a streak, and some of the jumps are barely real.
+fn quiet_night(edit rng: random.Rng) -> List<Vote> {
+  var points = List<(Duration, Duration)>(), time = 0s, gap = 0s
+  for _ in 0..=rng.below(3) {
+    gap += [1100ms, -1500ms, 3s, -40s][rng.below(4)]
+    hourly_drift = 1ms * rng.between(-1000, 1000)
+    for _ in 0..(2 + rng.below(4)) {
+      minutes = if rng.below(12) == 0 { 0 } else { 1 + rng.below(50) }
+      time += 1m * minutes + 5s
+      gap += hourly_drift * minutes / 60
+      points.push((time, gap + 1ms * rng.between(-150, 150)))
+    }
+  }
+
+  for _ in 0..rng.below(4) {
+    points.push((time * rng.below(1000) / 999 + 1ms * points.size, 2s * rng.between(-25, 5)))
+  }
+
+  var votes = votes_of(points)
+  if rng.below(3) == 0 { votes[0].second = rng.below(votes.size) }
+  votes.sorted_by(vote => vote.time)
+}
+
+// The ticket's rules, on a finished correction.
+fn qualifies(fits: [Fit], votes: [Vote]) -> Bool {
+  pairs = fits.flat_map(fit => fit.support)
+  for j, later in pairs {
+    for earlier in pairs[..j] {
+      if later.first == earlier.first or later.second == earlier.second { return false }
+      if later.time - earlier.time < 10s { return false }
+    }
+  }
+
+  for i, fit in fits {
+    from = if i > 0 { fits[i - 1].end() } else { dusk - 24h }
+    to = fits.get(i + 1)?.start() else (dusk + 240h)
+    rival = fit.rival_among(votes.filter(vote => from < vote.time < to), usual)
+    if fit.support.size < 3 or fit.support.size <= 2 * rival { return false }
+    next = fits.get(i + 1) else continue
+    midway = fit.end() + (to - fit.end()) / 2
+    if (fit.line.at(midway) - next.line.at(midway)).abs() <= 1s { return false }
+    for (own, other) in [(fit, next), (next, fit)] {
+      beyond = own.support.count(vote => (vote.gap - other.line.at(vote.time)).abs() > 500ms)
+      if beyond < 3 { return false }
+    }
+  }
+
+  true
+}
+
+// A slow model, which tries every way to go on from `fits` with the votes from `from`. Returns the
+// best's pairs and parts, with the parts negated so that more is better, or zeros.
+fn best_by_model(fits: [Fit], from: Int, votes: [Vote]) -> (Int, Int) {
+  if from == votes.size {
+    return if qualifies(fits, votes) {
+      (fits.sum(fit => fit.support.size), -fits.size)
+    } else {
+      (0, 0)
+    }
+  }
+
+  var best = (0, 0)
+  for to in (from + 1)..=votes.size {
+    :corrected([part]) = clock.estimate(votes[from..to], usual) else continue
+    best = max(best, best_by_model(fits + [part.fit], to, votes))
+  }
+
+  best
+}
+
+fn expect_best_on_quiet_night(seed: Int) {
+  var rng = random.new(seed)
+  votes = quiet_night(edit rng)
+  found = follow(votes, usual)
+  fits = if found is :corrected(parts) { parts.map(part => part.fit) } else { [] }
+  expect qualifies(fits, votes)
+  expect (fits.sum(fit => fit.support.size), -fits.size) >= best_by_model([], 0, votes)
+  if fits.size < 2 { expect found == clock.estimate(votes, usual) }
+}
+
+test "a correction qualifies, and is as good as any that cutting the night could give" (seed: u16) {
+  expect_best_on_quiet_night(seed)
+}
+
+test "the best start to a night is passed over if it would cost the next part a pair" {
+  expect_best_on_quiet_night(5668)
+}

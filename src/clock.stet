@@ -179,7 +179,7 @@ pub fn Fit.rival_among(self, votes: [Vote], limits: Limits) -> Int {
 
 pub fn Part.stands_out(self) -> Bool { @fit.support.size > 2 * @rival }
 
-fn best_fit(placing: Placing, votes: [Vote], limits: Limits) -> Fit {
+pub fn best_fit(placing: Placing, votes: [Vote], limits: Limits) -> Fit {
   claim are_independent(result.support)
   claim every vote in result.support {
     votes.has(vote) and vote.agrees_with(result.line, limits.tolerance)

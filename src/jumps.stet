@@ -1,19 +1,16 @@
 // Follows a clock that jumps in the night. It cuts the votes into stretches, corrects each as if it
 // were a night of its own, and keeps the best division whose parts hold together.
 import ./clock { Estimate, Fit, Limits, Part, Vote }
-
-// A night with more votes has too many divisions to try.
-const max_votes = 32
+import ./cuts { Cuts }
 
 pub fn follow(votes: [Vote], limits: Limits) -> Estimate {
   steady = clock.estimate(votes, limits)
 
   // If every vote agrees with one line, there's nothing for a jump to explain.
-  if steady is :corrected([Part { rival: 0, .. }]) or votes.size > max_votes { return steady }
+  if steady is :corrected([Part { rival: 0, .. }]) { return steady }
 
   in_order = votes.sorted_by(vote => vote.time)
-  cuts = List.filled_by(votes.size + 1, i => i)
-  divided = best_division(in_order, cuts, limits) else return steady
+  divided = best_division(in_order, cuts.propose(in_order, limits), limits) else return steady
   if steady is :corrected(whole) and rank(whole, limits) <= rank(divided, limits) { return steady }
   :corrected(divided)
 }
@@ -24,20 +21,22 @@ fn rank(parts: [Part], limits: Limits) -> (Int, Int, F64) {
   (-parts.sum(part => part.fit.support.size), parts.size, scatter)
 }
 
-// The best correction in two or more parts. `cuts` are positions among the votes, from 0 to their
-// number. Both lists are in order.
-fn best_division(votes: [Vote], cuts: [Int], limits: Limits) -> List<Part>? {
+// The best correction in two or more parts. The votes are in order of time.
+fn best_division(votes: [Vote], proposed: Cuts, limits: Limits) -> List<Part>? {
+  positions = proposed.positions
+
   // For each cut, corrections that would qualify if the night ended there, best first.
-  var divisions = List.filled(cuts.size, List<List<Part>>())
-  for to in 1..cuts.size {
+  var divisions = List.filled(positions.size, List<List<Part>>())
+  for to in 1..positions.size {
     var found = List<List<Part>>()
-    for from in 0..to {
-      is_whole_night = from == 0 and to == cuts.size - 1
+    for from in max(to - proposed.stride, 0)..to {
+      is_whole_night = from == 0 and to == positions.size - 1
       if is_whole_night or (from > 0 and divisions[from].is_empty()) { continue }
-      stretch = votes[cuts[from]..cuts[to]]
+      stretch = votes[positions[from]..positions[to]]
       :corrected([part]) = clock.estimate(stretch, limits) else continue
       if from == 0 { found.push([part]) }
-      if best_ending_in(part, stretch, divisions[from], votes[..cuts[to]], limits) is some(parts) {
+      if best_ending_in(part, stretch, divisions[from], votes[..positions[to]], limits)
+          is some(parts) {
         found.push(parts)
       }
     }
@@ -45,7 +44,7 @@ fn best_division(votes: [Vote], cuts: [Int], limits: Limits) -> List<Part>? {
     divisions[to] = found.sorted_by(parts => rank(parts, limits))
   }
 
-  divisions[cuts.size - 1].first()
+  divisions[positions.size - 1].first()
 }
 
 // The best way to go on from one of `divisions` with a stretch's part. `votes` ends with the

@@ -173,3 +173,60 @@ test "a correction qualifies, and is as good as any that cutting the night could
 test "the best start to a night is passed over if it would cost the next part a pair" {
   expect_best_on_quiet_night(5668)
 }
+
+// Seven hours of pairs in parts of these sizes, timed to within `jitter`, with a chance pair for
+// every four true ones. The clock gains 1 s an hour, and jumps back and forth by `jump`.
+fn busy_night(sizes: [Int], jump: Duration, jitter: Duration, seed: Int) -> List<Vote> {
+  var rng = random.new(seed), points = List<(Duration, Duration)>()
+  for i, size in sizes {
+    for _ in 0..size {
+      time = 7h * points.size / sizes.sum()
+      points.push((time, time / 3600 + jump * (i % 2) + jitter * rng.between(-100, 100) / 100))
+    }
+  }
+
+  // No two of the chance pairs can agree.
+  step = 7h * 4 / sizes.sum()
+  for i in 0..(sizes.sum() / 4) {
+    points.push((step * i + step * rng.below(99) / 99, 1m + 20s * i))
+  }
+
+  votes_of(points)
+}
+
+type PartSize = Int where 4 <= it <= 30
+type PartSizes = List<PartSize> where it.size <= 5
+
+test "on a busy night, every part is found with all of its pairs, however thin it is" (
+  others: PartSizes,
+  seed: u16,
+) {
+  var rng = random.new(seed), sizes = others.map(size => Int(size))
+  sizes.insert(rng.below(sizes.size + 1), 33)
+  votes = busy_night(sizes, [-40s, 30s][rng.below(2)], 100ms, seed)
+  expect counts_of(votes, Limits { ..usual, min_pairs: 4 }).map(((pairs, _)) => pairs) == sizes
+}
+
+test "a part of four is found, though chance pairs come between its own" {
+  votes = busy_night([30, 4, 33, 5], 30s, 100ms, 0)
+  expect counts_of(votes, Limits { ..usual, min_pairs: 4 }).size == 4
+}
+
+test "on a busy night, a jump that's barely real is found" {
+  votes = busy_night([60, 40, 50], each(1200ms, -1200ms), 50ms, each(0..3))
+  expect counts_of(votes).map(((pairs, _)) => pairs) == [60, 40, 50]
+}
+
+test "on a busy night, there may be more jumps than one part's stretch could pass over" {
+  expect counts_of(busy_night(List.filled(20, 6), 40s, 100ms, 1)).size == 20
+}
+
+test "timing that's too loose for the tolerance neither hides a jump nor makes one" {
+  sizes: List<Int> = each([300], [150, 150])
+  expect counts_of(busy_night(sizes, 40s, 600ms, each(0..3))).size == sizes.size
+}
+
+test "a steady clock keeps the correction that one line gives it" (size: PartSize, seed: u16) {
+  votes = busy_night([3 * size], 0s, 330ms, seed)
+  expect follow(votes, usual) == clock.estimate(votes, usual)
+}

@@ -15,7 +15,8 @@ METEOR = re.compile(r"  (\w+) \+ (\w+) at \S+\.\d{3}Z\n    from (\S+) km over (\
 
 def run():
     command = [os.environ["PROGRAM"], "mildura.csv", "renmark.csv"]
-    return subprocess.run(command, check=True, capture_output=True, encoding="utf-8").stdout
+    return subprocess.run(command, check=True, capture_output=True, encoding="utf-8",
+                          timeout=60).stdout
 
 
 def check_simulator_near(pole, seconds):
@@ -32,13 +33,14 @@ def check_simulator_near(pole, seconds):
         assert abs(miss) < 1e-9, (sights[i], sights[j], seconds)
 
 
-def check_night(seed, offset, drift, most_false=0, **counts):
-    firsts, seconds = night(".", seed, offset=offset, drift=drift, **counts)
+def check_night(seed, offset, drift, most_false=0, jumps=(), **counts):
+    firsts, seconds = night(".", seed, offset=offset, drift=drift, jumps=jumps, **counts)
     report = run()
     errors = re.findall(r"  (\S+) s (ahead|behind) at \S+T(\d\d):(\d\d)", report)
-    assert len(errors) == 2, report[:600]
-    for size, way, hour, minute in errors:
+    assert len(errors) == 2 * (len(jumps) + 1), report[:600]
+    for i, (size, way, hour, minute) in enumerate(errors):
         truth = offset + drift * (int(hour) - 11 + int(minute) / 60)
+        truth += sum(jump for _, jump in jumps[:i // 2])
         assert abs(float(size) * (1 if way == "ahead" else -1) - truth) < 0.1, (seed, errors)
 
     # Every streak appears once.
@@ -83,6 +85,8 @@ for pole, hour in itertools.product([1, -1], range(24)):
 
 for seed, (offset, drift) in enumerate([(0, 0), (41.5, 0.6), (-540, -1.8), (3, 1.9)]):
     check_night(seed, offset, drift, shared=60, lone=60, clutter=40)
+for seed, jumps in enumerate([[(12600, -43)], [(9000, 2)], [(7000, 300), (16000, -300)]]):
+    check_night(seed, 41.5, 0.6, jumps=jumps, shared=60, lone=60, clutter=40)
 for seed, lone in enumerate([30, 100, 300, 1000]):
     check_nothing_shared(seed, lone)
 for seed in range(200):  # On a few of these nights, three chance pairs line up.
@@ -90,4 +94,8 @@ for seed in range(200):  # On a few of these nights, three chance pairs line up.
 
 # A shower's peak, with some 3,000 streaks at each station. Two of its meteors sometimes fly side
 # by side at one moment, each seen by one camera, and no geometry can tell those from one meteor.
-check_night(9, 130, -0.7, most_false=5, shared=1500, lone=1000, clutter=500, shower_share=0.8)
+# Its clock is steady, or is set right halfway, or jumps every hour.
+hourly = [(3600 * hour, jump) for hour, jump in enumerate([-128, 1.5, 400, -400, 60, -2], 1)]
+for jumps in [[], [(12600, -127.5)], hourly]:
+    check_night(9, 130, -0.7, most_false=5, jumps=jumps,
+                shared=1500, lone=1000, clutter=500, shower_share=0.8)

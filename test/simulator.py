@@ -57,7 +57,12 @@ class Camera:
     place: tuple
     offset: float = 0
     drift: float = 0  # seconds an hour
+    jumps: tuple = ()  # for each, the seconds after dusk and how far the clock jumps
     streaks: list = field(default_factory=list)
+
+    def error(self, seconds):
+        jumped = sum(size for at, size in self.jumps if at <= seconds)
+        return self.offset + self.drift * seconds / 3600 + jumped
 
     def record(self, rng, event, points):
         """Keeps the (seconds, position) points that are at least 20 degrees up."""
@@ -68,7 +73,7 @@ class Camera:
             sight = unit(plus(point, here, -1))
             if dot(sight, unit(here)) > math.sin(math.radians(20)):
                 noisy = unit([x + rng.gauss(0, NOISE) for x in sight])
-                shown = seconds + self.offset + self.drift * seconds / 3600 + jitter
+                shown = seconds + self.error(seconds) + jitter
                 rows.append((shown, *ra_dec(noisy, seconds)))
         if rows:
             self.streaks.append((rows, event))
@@ -137,11 +142,11 @@ def insect(rng, cameras, seconds):
     cameras[0].record(rng, Event("insect"), points)
 
 
-def night(folder, seed, shared, lone, clutter, offset=0, drift=0, shower_share=0.3):
+def night(folder, seed, shared, lone, clutter, offset=0, drift=0, shower_share=0.3, jumps=()):
     """Writes mildura.csv and renmark.csv. `lone` and `clutter` are counts for each camera."""
     rng = random.Random(seed)
     cameras = [Camera("Mildura", (-34.19, 142.16, 0.05)),
-               Camera("Renmark", (-34.17, 140.75, 0.02), offset, drift)]
+               Camera("Renmark", (-34.17, 140.75, 0.02), offset, drift, jumps)]
     for seen_by in [cameras] * shared + [cameras[:1], cameras[1:]] * lone:
         meteor(rng, seen_by, rng.uniform(0, NIGHT_SECONDS), rng.random() < shower_share)
     for camera in cameras:

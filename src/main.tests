@@ -63,11 +63,11 @@ fn golden_file(night: Str, name: Str) -> Text {
   panic("that's a golden file")
 }
 
-fn expect_golden_report(night: Str) {
+fn expect_golden_report(night: Str, options: Str = "", report: Str = "report.txt") {
   with_tool(() => {
     for name in ["alpha.csv", "beta.csv"] { write_file("./{name}", golden_file(night, name)) }
-    expect run_command("alpha.csv beta.csv")
-      == CommandResult { stdout: golden_file(night, "report.txt") }
+    expect run_command("alpha.csv beta.csv {options}".trim())
+      == CommandResult { stdout: golden_file(night, report) }
   })
 }
 
@@ -283,6 +283,11 @@ test "a clock that jumps is corrected in parts" with scenarios {
 
 test "either line pairs streaks between two parts, and neither does in the other" with scenarios {
   expect_golden_report("between_parts")
+}
+
+test "three pairs after a jump are pointed out, and corrected if three are enough" with scenarios {
+  expect_golden_report("thin_stretch")
+  expect_golden_report("thin_stretch", "--min-pairs 3", "min_pairs_3.txt")
 }
 
 test "two gaps that take turns aren't a jump" with scenarios {

@@ -1,7 +1,8 @@
 // Finds the meteors that two stations shared. Streaks are named by their positions in their lists.
-import ./clock { Estimate, Limits, Vote }
+import ./clock { Estimate, Fit, Limits, Vote }
 import ./jumps
 import ./streak { Streak }
+import ./thin
 import ./trajectory { Cameras, Trajectory, Verdict, solve }
 
 // Two streaks that were seen together by the corrected clock, and what geometry says of them.
@@ -17,6 +18,8 @@ pub type Pairing {
   pub readonly clock: Estimate,
   pub readonly candidates: List<Candidate>,
   pub readonly meteors: List<Meteor>,
+  // Groups of unpaired streaks that agree on another gap, in stretches too thin to correct.
+  pub readonly left_out: List<Fit>,
 }
   claim share_no_streak(@meteors)
 
@@ -92,6 +95,10 @@ pub fn pair(cameras: Cameras, firsts: [Streak], seconds: [Streak], limits: Limit
       and is_vote_of(vote, path, limits.max_offset)
   }
 
+  claim every group in result.left_out {
+    every vote in group.support { result.votes.has(vote) and is_spare(vote, result.meteors) }
+  }
+
   claim identical(
     result.candidates,
     gather_candidates(cameras, firsts, seconds, result.clock, limits.tolerance),
@@ -101,7 +108,21 @@ pub fn pair(cameras: Cameras, firsts: [Streak], seconds: [Streak], limits: Limit
   estimate = jumps.follow(votes, limits)
   candidates = gather_candidates(cameras, firsts, seconds, estimate, limits.tolerance)
   meteors = one_to_one(ranked(candidates, estimate, limits.tolerance))
-  Pairing { votes, clock: estimate, candidates, meteors }
+  left_out = thin.groups(estimate, spare_votes(votes, meteors), limits)
+  Pairing { votes, clock: estimate, candidates, meteors, left_out }
+}
+
+spec fn is_spare(vote: Vote, meteors: [Meteor]) -> Bool {
+  every meteor in meteors { meteor.first != vote.first and meteor.second != vote.second }
+}
+
+// The votes whose streaks are both unpaired.
+fn spare_votes(votes: [Vote], meteors: [Meteor]) -> List<Vote> {
+  claim every vote in result { votes.has(vote) and is_spare(vote, meteors) }
+
+  firsts = Set.of(meteors.map(meteor => Int(meteor.first)))
+  seconds = Set.of(meteors.map(meteor => Int(meteor.second)))
+  votes.filter(vote => not firsts.has(vote.first) and not seconds.has(vote.second))
 }
 
 // Whether the streaks overlap in time, or come within `slack` of it, if the second clock is `error`

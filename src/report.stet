@@ -15,7 +15,7 @@ pub fn text(first: Station, second: Station, found: Pairing, limits: Limits) -> 
   second_unpaired = unpaired.list(:second, second, found, limits.tolerance)
   sections = [
     stations_section(first, second),
-    clock_section(first, second, found.clock, limits),
+    clock_section(first, second, found.clock, found.left_out, limits),
     meteors_section(first, second, found),
     unpaired_section(first, second, first_unpaired, found.clock),
     unpaired_section(second, first, second_unpaired, found.clock),
@@ -40,9 +40,15 @@ const reset_advice =
 const rough_drift_warning =
   "  The pairs span under 30 minutes, so the drift is rough. Meteors far from them may be missed.\n"
 
-fn clock_section(first: Station, second: Station, estimate: Estimate, limits: Limits) -> Text {
+fn clock_section(
+  first: Station,
+  second: Station,
+  estimate: Estimate,
+  left_out: [Fit],
+  limits: Limits,
+) -> Text {
   match estimate {
-    :corrected(parts) => correction_text(first, second, parts, limits)
+    :corrected(parts) => correction_text(first, second, parts, left_out, limits)
     :too_few(pairs) => "Clock: not corrected, so both are taken as they are\n"
       + "  Independent pairs that agree: {pairs}. A correction needs {limits.min_pairs}.\n"
       + limits_advice(limits)
@@ -54,7 +60,13 @@ fn clock_section(first: Station, second: Station, estimate: Estimate, limits: Li
   }
 }
 
-fn correction_text(first: Station, second: Station, parts: [Part], limits: Limits) -> Text {
+fn correction_text(
+  first: Station,
+  second: Station,
+  parts: [Part],
+  left_out: [Fit],
+  limits: Limits,
+) -> Text {
   count = if parts.size > 1 { ", in {parts.size} parts" } else { "" }
   var section = "Clock: {safe(second.name)} is corrected to match {safe(first.name)}{count}\n"
   for i, part in parts {
@@ -62,6 +74,7 @@ fn correction_text(first: Station, second: Station, parts: [Part], limits: Limit
     section.add(part_lines(part, limits))
   }
 
+  for group in left_out { section.add(left_out_line(group)) }
   if parts.any(part => part.fit.largest_error() >= 60s) { section.add(order_advice(first, second)) }
   section
 }
@@ -100,6 +113,11 @@ fn jump_line(before: Fit, after: Fit) -> Text {
   jump = before.jump_to(after)
   "  Jump: {seconds_text(jump.abs())} {if jump > 0s { "forward" } else { "back" }}, "
     + "between {time.format_ms(before.end())} and {time.format_ms(after.start())}\n"
+}
+
+fn left_out_line(group: Fit) -> Text {
+  "  The clock may have jumped: {group.support.size} pairs from {time.format_ms(group.start())} "
+    + "to {time.format_ms(group.end())} agree on another gap, and are left out.\n"
 }
 
 fn error_text(error: Duration) -> Text {

@@ -36,11 +36,12 @@ test "each reason has its own words, and names the right partner" {
   }
 }
 
-fn section_of(parts: List<Part>) -> Text {
+fn section_of(parts: List<Part>, left_out: [Fit] = []) -> Text {
   clock_section(
     Station { name: "West", place: sky.west, streaks: [] },
     Station { name: "East", place: east, streaks: [] },
     :corrected(parts),
+    left_out,
     sky.usual,
   )
 }
@@ -78,6 +79,15 @@ test "each part has its own lines, and a jump is measured midway between two" {
       If it's West's clock that's off, name East first. The paths depend on it.
 
     """
+}
+
+test "thin stretches come after the last part, and before the advice on the stations' order" {
+  left_out = [sky.part(0h, 1h, 0.0, 0.0).fit, sky.part(4h, 5h, 0.0, 0.0).fit]
+  lines = section_of([sky.part(2h, 3h, 70.0, 70.0)], left_out).lines().map(line => "{line}")
+  expect lines[4].starts_with("  Independent pairs")
+  expect lines[5].starts_with("  The clock may have jumped: 4 pairs from 2026-12-14T12:00:00.000Z")
+  expect lines[6].starts_with("  The clock may have jumped: 4 pairs from 2026-12-14T16:00:00.000Z")
+  expect lines[7..] is [last] and last.ends_with("The paths depend on it.")
 }
 
 test "pairs that span just 30 minutes are enough for the drift" {

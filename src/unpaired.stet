@@ -1,4 +1,5 @@
 // Gives a likely reason for each streak that's in no meteor. Nothing here affects the pairing.
+import ./clock { Vote }
 import ./earth
 import ./pairing { Pairing }
 import ./station { Station }
@@ -68,7 +69,7 @@ spec fn is_borne_out(
         and each.verdict is :rejected(failed)
         and identical(failed, why)
     }
-    :clock_unknown(partner, gap) => found.clock is not :corrected(..) and any vote in found.votes {
+    :clock_unknown(partner, gap) => any vote in unsettled_votes(found) {
       are_pair(side, streak, partner, vote.first, vote.second) and vote.gap == gap
     }
     :alone => every each in found.candidates {
@@ -151,14 +152,26 @@ fn clues_by_streak(side: Side, found: Pairing, tolerance: Duration) -> Map<Int, 
     keep_best(edit clues, own, clue_from(candidate.verdict, partner, found, tolerance))
   }
 
-  if found.clock is not :corrected(..) {
-    for vote in found.votes.sorted_by(each => each.gap.abs()) {
-      (own, partner) = side.own_first(vote.first, vote.second)
-      keep_best(edit clues, own, Clue { rank: 3, reason: :clock_unknown(partner, vote.gap) })
-    }
+  for vote in unsettled_votes(found).sorted_by(each => each.gap.abs()) {
+    (own, partner) = side.own_first(vote.first, vote.second)
+    keep_best(edit clues, own, Clue { rank: 3, reason: :clock_unknown(partner, vote.gap) })
   }
 
   clues
+}
+
+// The pairs that may be real at a gap that wasn't corrected for.
+fn unsettled_votes(found: Pairing) -> List<Vote> {
+  claim every vote in result {
+    if found.clock is :corrected(..) {
+      any group in found.left_out { group.support.has(vote) }
+    } else {
+      found.votes.has(vote)
+    }
+  }
+
+  if found.clock is not :corrected(..) { return found.votes }
+  found.left_out.flat_map(group => group.support)
 }
 
 // The nearer a candidate came to being a meteor, the lower its rank.

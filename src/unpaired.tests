@@ -173,6 +173,31 @@ test "once the clock is corrected, a match at another gap is no excuse" {
   expect reasons(flights.map(flight => flight.seen(west)), seconds) == ([:alone], [:alone])
 }
 
+// Five meteors at 42 s, and then two at 99 s. The eastern camera also recorded `extra`.
+fn reasons_after_jump(extra: List<Streak>) -> List<Reason> {
+  flights = List.filled_by(7, i => Flight { start: dusk + 1h * i })
+  seconds = List.filled_by(7, i => flights[i].seen(east, if i < 5 { 42s } else { 99s }))
+  reasons(flights.map(flight => flight.seen(west)), seconds + extra).0
+}
+
+test "a streak in a thin stretch is given its group's partner and gap, and not the smallest" {
+  found = reasons_after_jump([Flight { start: dusk + 5h }.seen(east, 5s)])
+  expect found is [:clock_unknown(5, gap), :clock_unknown(6, _)] and (gap - 99s).abs() < 1ms
+}
+
+test "in a thin stretch, a shallow view still comes before the clock, and a coincidence after" {
+  flight = Flight { start: dusk + 5h }
+  expect reasons_after_jump([flight.seen(west, 42s)])[0] is :rejected(7, :shallow(_))
+  expect reasons_after_jump([Flight { ..flight, speed_km_s: 60.0 }.seen(east, 42s)])[0]
+    is :clock_unknown(5, _)
+}
+
+test "a pair whose streak is in a meteor isn't part of a thin stretch's group" {
+  // This is near enough in speed to be paired, but not to vote and so lengthen the part.
+  partner = Flight { start: dusk + 5h, speed_km_s: 41.0 }.seen(east, 42s)
+  expect reasons_after_jump([partner]) == [:alone]
+}
+
 test "of several gaps that would fit, the smallest is given" {
   seconds = [-99s, 42s, 60s].map(error => Flight {}.seen(east, error))
   expect reasons([Flight {}.seen(west)], seconds).0 is [:clock_unknown(1, _)]

@@ -143,3 +143,42 @@ test "a station with no streaks shares no meteors" {
   expect pairs_of([], [Flight {}.seen(east)]).is_empty()
   expect pairs_of([Flight {}.seen(west)], []).is_empty()
 }
+
+// Six meteors an hour apart, with the eastern clock set back by 42 s after the third. Each camera
+// also recorded some more streaks, which come after those in its list.
+fn pairs_across_jump(firsts: List<Streak>, seconds: List<Streak>) -> List<(Int, Int)> {
+  flights = hourly(6)
+  pairs_of(
+    flights.map(flight => flight.seen(west)) + firsts,
+    List.filled_by(6, i => flights[i].seen(east, if i < 3 { 42s } else { 0s })) + seconds,
+  )
+}
+
+// The eastern camera's view of a meteor, which is near enough in speed to pair but not to vote.
+fn too_fast_to_vote(flight: Flight, error: Duration) -> Streak {
+  Flight { ..flight, start: flight.start + 80ms, speed_km_s: 41.0 }.seen(east, error)
+}
+
+test "a line pairs streaks all through its reach, and nowhere else" {
+  minutes = each(-30, 1, 119, 121, 179, 181, 299, 330)
+  (error, is_in_reach) = each((42s, minutes < 180), (0s, minutes > 120))
+  flight = Flight { start: dusk + 1m * minutes }
+  pairs = pairs_across_jump([flight.seen(west)], [too_fast_to_vote(flight, error)])
+  expect pairs.has((6, 6)) == is_in_reach and pairs.size == if is_in_reach { 7 } else { 6 }
+}
+
+test "between two parts, a streak that either line would pair goes to the closer partner" {
+  flight = Flight { start: dusk + 150m }
+  (closer, further) = each((42s + 100ms, 300ms), (100ms, 42s + 300ms))
+  seconds = [too_fast_to_vote(flight, further), too_fast_to_vote(flight, closer)]
+  expect pairs_across_jump([flight.seen(west)], seconds)[6..] == [(6, 7)]
+}
+
+test "a streak at a time that the clock showed twice is in just one meteor" {
+  // The eastern streak fits the earlier meteor by the old line, and the later by the new one.
+  earlier = Flight { start: dusk + 150m }
+  later = Flight { start: earlier.start + 42s }
+  second = each(earlier.seen(east, 42s), too_fast_to_vote(earlier, 42s))
+  pairs = pairs_across_jump([earlier.seen(west), later.seen(west)], [second])
+  expect pairs.size == 7 and pairs.count(((_, partner)) => partner == 6) == 1
+}

@@ -134,6 +134,45 @@ test "the horizon goes by the error when the streak was seen, and not when its c
   ) == ([], [reason])
 }
 
+// Three meteors with the eastern clock `error` ahead, and three more after it was set right at some
+// time from 2 to 8 hours after dusk. The speeds differ, so that no other gap gets a vote.
+fn reasons_across_jump(
+  error: Duration,
+  firsts: List<Streak>,
+  seconds: List<Streak>,
+) -> (List<Reason>, List<Reason>) {
+  flights = List.filled_by(6, i => {
+    Flight { start: dusk + 1h * (i + 5 * (i / 3)), speed_km_s: 13.0 * (1.4).powi(i) }
+  })
+
+  reasons(
+    flights.map(flight => flight.seen(west)) + firsts,
+    List.filled_by(6, i => flights[i].seen(east, if i < 3 { error } else { 0s })) + seconds,
+    Limits { ..usual, max_offset: error + 10m },
+  )
+}
+
+test "a streak is alone only if the other camera recorded nothing by any line that reaches it" {
+  minutes = each(30, 300, 510)
+  (error, is_in_reach) = each((42s, minutes < 480), (0s, minutes > 120))
+  flight = Flight { start: dusk + 1m * minutes }
+  other = Flight { ..flight, speed_km_s: 60.0 }.seen(east, error)
+  reason: Reason = if is_in_reach { :rejected(6, :different_speeds) } else { :alone }
+  expect reasons_across_jump(42s, [flight.seen(west)], [other]) == ([reason], [reason])
+}
+
+test "the horizon goes by a streak's own part, and by both lines between two parts" {
+  (after_dusk, error) = each((30m, 1h), (5h, 1h), (5h, 0s), (9h + 30m, 0s))
+  azimuth = each(90.0, 270.0)
+  (altitude, reason) = each((-12.8, Reason.alone), (-40.0, :below_horizon))
+  glide = Glide { start: dusk + after_dusk, azimuth, altitude }
+  expect reasons_across_jump(1h, [], [glide.seen(east, error)]).1 == [reason]
+  if after_dusk != 5h {
+    just_below = Glide { ..glide, altitude: -13.2 }
+    expect reasons_across_jump(1h, [], [just_below.seen(east, error)]).1 == [:below_horizon]
+  }
+}
+
 test "a paired streak isn't listed, and its double is" {
   flight = Flight {}
   expect reasons([flight.seen(west)], [flight.seen(east), flight.seen(east, 100ms)])

@@ -43,6 +43,16 @@ spec fn is_vote_of(vote: Vote, path: Trajectory, max_offset: Duration) -> Bool {
     and path.speed_mismatch <= 0.1
 }
 
+// If there's a correction, the path agrees with the line of a part whose reach it begins in.
+spec fn is_timed_in_reach(path: Trajectory, estimate: Estimate, tolerance: Duration) -> Bool {
+  :corrected(parts) = estimate else return true
+  any i in 0..parts.size {
+    (i == 0 or parts[i - 1].fit.end() < path.start)
+      and (i == parts.size - 1 or path.start < parts[i + 1].fit.start())
+      and (path.gap - parts[i].fit.line.at(path.start)).abs() <= tolerance
+  }
+}
+
 pub fn pair(cameras: Cameras, firsts: [Streak], seconds: [Streak], limits: Limits) -> Pairing {
   // Each path is the one that geometry gives for its own two streaks, and agrees with the clock.
   claim every meteor in result.meteors {
@@ -55,6 +65,11 @@ pub fn pair(cameras: Cameras, firsts: [Streak], seconds: [Streak], limits: Limit
   claim every meteor in result.meteors { meteor.path.plane_angle >= cameras.min_angle }
   claim every meteor in result.meteors {
     timing_miss(meteor.path, result.clock) <= limits.tolerance
+  }
+
+  // No pair is made by a part's line outside that part's reach.
+  claim every meteor in result.meteors {
+    is_timed_in_reach(meteor.path, result.clock, limits.tolerance)
   }
 
   // Two streaks that pass every test are never both left unpaired.
@@ -73,6 +88,8 @@ pub fn pair(cameras: Cameras, firsts: [Streak], seconds: [Streak], limits: Limit
       part.fit.support.size >= limits.min_pairs and clock.are_independent(part.fit.support)
     }
   }
+
+  claim if result.clock is :corrected(parts) { jumps.qualifies(parts, result.votes, limits) }
 
   // Each pair behind a part is two real streaks that pass the geometry, and agrees with its line.
   claim if result.clock is :corrected(parts) {
@@ -219,6 +236,8 @@ pub fn timing_miss(path: Trajectory, estimate: Estimate) -> Duration {
     result <= max(path.gap - error, error - path.gap)
   }
 
+  claim is_timed_in_reach(path, estimate, result)
+
   misses = estimate.errors_at(path.start).map(error => (path.gap - error).abs())
   misses.min() else panic("the parts' reaches cover the night")
 }
@@ -239,6 +258,8 @@ fn ranked(candidates: [Candidate], estimate: Estimate, tolerance: Duration) -> L
       any meteor in result { meteor.first == each.first and meteor.second == each.second }
     }
   }
+
+  claim every meteor in result { is_timed_in_reach(meteor.path, estimate, tolerance) }
 
   var passed = List<Meteor>()
   for at, candidate in candidates {

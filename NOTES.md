@@ -1,7 +1,10 @@
 # Notes
 
 ## Open questions about the spec
-None.
+- Should a jump need more evidence when the timing is loose? A steady clock is meant to keep its
+  one-line correction, but loose timing can meet every rule for a jump. On 1 of 700 simulated steady
+  nights, with gaps that scattered by 0.3 s, two parts had more pairs than one, and the report gave
+  a jump of 1.11 s. For now the rules for parts decide, since the gaps are all there is to go by.
 
 ## Rules that must always hold
 1. Two streaks are never paired just because they were close in time. Their sight lines have to
@@ -26,7 +29,8 @@ None.
 - The report says to split the night only if there's no correction because neither gap stands out.
 - A part's reach leaves out the two pairs that bound it. Every other pair in it may count toward the
   next best gap, even a piece of a neighbouring part's meteor.
-- Between two parts, a mistimed pair's miss is from the nearer line.
+- A pair is in a part's reach if its path begins there. Between two parts, a mistimed pair's miss is
+  from the nearer line.
 - A jump is `forward` if the second clock gained, and is measured midway between the pairs on either
   side. The lines on stretches that are too thin to correct follow the last part, in time order, and
   the advice on the stations' order comes once, after them.

@@ -1,8 +1,9 @@
 # One Meteor, Two Cameras
 
 `meteors` pairs the streaks that two distant sky cameras recorded in one night. It works out the
-second camera's clock error from the time gaps that recur, keeps the pairs whose sight lines meet at
-a meteor's height and speed, and gives a likely reason for every streak that's left over.
+second camera's clock error from the time gaps that recur, even if that clock jumped in the night.
+It keeps the pairs whose sight lines meet at a meteor's height and speed, and gives a likely reason
+for every streak that's left over.
 
     stet build -o tmp/meteors
     tmp/meteors examples/mildura.csv examples/renmark.csv
@@ -72,14 +73,15 @@ in any order, and other columns are ignored.
 
 Name the station whose clock you trust first. Time gaps can't tell which clock is off, and trusting
 the wrong one moves paths, by up to 2 km at 42 s and 24 km at 9 minutes. At 30 minutes, the true
-pairs are lost. The report reminds you if the error at its first or last pair is 60 s or more.
+pairs are lost. The report reminds you if the error at any part's first or last pair is 60 s or
+more.
 
 | Option | Default | Range | Meaning |
 |-|-|-|-|
 | `--max-offset` | `10m` | 0s to 24h | The largest clock error to look for. Raise it if a time zone may be wrong. |
 | `--max-drift` | `2` | 0 to 60 | The fastest drift to look for, in seconds an hour |
 | `--tolerance` | `500ms` | 10ms to 1m | How far a pair's timing may be from the corrected clock |
-| `--min-pairs` | `4` | 2 or more | The independent pairs that a correction needs |
+| `--min-pairs` | `4` | 2 or more | The independent pairs that each part of a correction needs |
 | `--min-angle` | `10` | 1 to 90 | The least angle between the cameras' planes, in degrees |
 
 It exits with 0 after a report, even an empty one, with 1 for a mistake in a file, with 2 for a bad
@@ -98,8 +100,20 @@ option or a file that can't be read, and with 3 if the report couldn't be writte
   `--min-pairs` of them, and more than twice as many as the next best gap. Otherwise the clocks are
   used as they are. Pairs that are over two thirds of `--tolerance` from the true error may be
   missed, so allow half as much again as the cameras' timing can be out. The drift is extended
-  over the whole night, so if the pairs span under 30 minutes, the report warns that it's rough.
-- **Pairs.** Streaks that pass the geometry and agree with the clock are paired, closest first. With
+  beyond the pairs, so if they span under 30 minutes, the report warns that it's rough.
+- **Jumps.** If the clock jumped, as at a reboot or a time sync, the correction is in parts, each
+  with its own offset and drift. Between two parts, the report has a line such as
+  `Jump: 43.10 s back, between TIME and TIME`. One part's pairs all come before the next's, and all
+  are independent. A part reaches from the previous part's last pair to the next part's first, and
+  has to earn its correction as above, among the pairs in its reach. Midway between two parts, their
+  lines have to differ by over twice `--tolerance`, and each needs `--min-pairs` pairs that are
+  beyond `--tolerance` from the other's line. The correction with the most pairs wins, then the one
+  with the fewest parts, and then the straightest.
+- **Thin stretches.** Before, between or after the parts, two or more independent pairs of unpaired
+  streaks may agree on another gap. The report then says that the clock may have jumped, and gives
+  those streaks as "clock unknown". They stay unpaired.
+- **Pairs.** Streaks that pass the geometry and agree with the clock are paired, closest first.
+  Between two parts' pairs either line will do, since nobody knows just when the clock jumped. With
   no correction, the report says that any meteor may be a chance pair, and that "one camera only"
   holds only if the clocks agree.
 - **Pieces.** A pair is a piece of one listed above it if it begins no more than 2 s after that one
@@ -112,7 +126,8 @@ option or a file that can't be read, and with 3 if the report couldn't be writte
 Two meteors of one shower that fly side by side at one moment, each seen by only one camera, can't
 be told from one meteor. That made 5 of 1,415 pairs on a simulated shower's peak, and 86 of 9,413 on
 a night with 20,000 streaks at each station. Far more rarely, two unrelated meteors pass too. The
-peak, with 3,000 streaks at each station, takes about a second, and 20,000 take up to a minute.
+peak, with 3,000 streaks at each station, takes about a second, or a few with a dozen jumps or more.
+20,000 take up to a minute.
 
 ## What it can't see
 
@@ -121,10 +136,21 @@ peak, with 3,000 streaks at each station, takes about a second, and 20,000 take 
   corrected. At 9 minutes that moves paths by up to 11 km.
 - **A file that's cut inside its last number.** A file needn't end with a line break, so it's read
   without complaint, with a wrong direction. That can cost a thin night its correction.
-- **A clock that was reset.** The correction is one straight line, so at most one part of the night
-  is paired. Run the parts separately. With a correction, the report only says so if the next best
-  gap has `--min-pairs` pairs. So three meteors after a real reset are called "one camera only",
-  with no advice, while chance brings up the advice on any shower's peak.
+- **Which clock jumped.** Gaps can't tell, so every jump is put down to the second clock. If the
+  first jumped back, the parts overlap in the times that it repeated, and some meteors there are
+  lost.
+- **A stretch with too few meteors.** With fewer than `--min-pairs` pairs between two jumps, it
+  isn't corrected, and its pairs count against the parts beside it, which can cost the night its
+  correction. It isn't pointed out if it has only one pair, or if the clock came back to the same
+  line afterward. Two chance pairs can also bring up "The clock may have jumped".
+- **A drift that bends.** Each part is a straight line. A drift that changes, or is beyond
+  `--max-drift`, loses meteors or is shown as small jumps. Rarely, so is timing that's too loose for
+  `--tolerance`.
+- **A small jump.** One of up to twice `--tolerance` is never shown, and nor is a larger one if one
+  slanted line takes in as many pairs.
+- **Every way to divide a busy night.** With up to 32 pairs that vote, it tries a jump between every
+  two. With more, it tries only where the gaps seem to change. What it reports still meets the
+  rules, but it may miss a thin part or a jump of a second or two.
 
 ## What's proved, and what's tested
 
@@ -135,12 +161,16 @@ Proved, of the lists that the report is written from:
   height and a speed in the ranges above. Both cameras saw it fly the same way, over at least a
   third of the shorter track, at speeds within 20%. So timing alone never makes a pair.
 - Every meteor's timing is within `--tolerance` of the corrected clock, or of the clocks as they are
-  if there's no correction.
+  if there's no correction. With one, that's by the line of a part in whose reach the meteor begins.
 - No path's planes cross at less than `--min-angle`, and neither camera looks within 5° of along it,
   from ahead or from behind.
-- A correction rests on at least `--min-pairs` independent pairs. Each is two real streaks that pass
-  the geometry, with speeds within 10%. Its gap is its own, and is within `--max-offset`, and within
-  `--tolerance` of the correction.
+- Every part of a correction rests on at least `--min-pairs` independent pairs. Each is two real
+  streaks that pass the geometry, with speeds within 10%. Its gap is its own, and is within
+  `--max-offset`, and within `--tolerance` of the part's line.
+- A part's pairs all come at least 10 s before any later part's, and share no streak with them.
+- Every jump is over twice `--tolerance`, and the parts on both sides each have `--min-pairs` pairs
+  that are beyond `--tolerance` from the other's line.
+- The pairs that a thin stretch leaves out have both their streaks unpaired.
 - Two streaks that were seen together, and pass the geometry and the timing, are never both left
   unpaired.
 - A pair is only called a piece if it begins within 3 km of where an earlier pair of that meteor
@@ -149,8 +179,9 @@ Proved, of the lists that the report is written from:
 - A reason that names a streak of the other camera gives what the tests found for those two streaks.
   "One camera only" is never said of a streak that was seen together with one of the other's.
 
-"Seen together" means that two streaks overlap in time, give or take `--tolerance`, by the corrected
-clock. If the clock's error wasn't found, a meteor that both cameras saw can still be missed.
+"Seen together" means that two streaks overlap in time, give or take `--tolerance`, by the line of
+any part that reaches the first camera's streak. If the clock's error or one of its jumps wasn't
+found, a meteor that both cameras saw can still be missed.
 
 The proofs stop at the heights, speeds, angles, distances and gaps as the program computes them, and
 at its word on which streaks are straight, which were seen together and which pairs meet the rule
@@ -160,7 +191,10 @@ for pieces. They cover a run that finishes, and don't rule out a panic. These ar
   flights, and with simulated nights whose truth is known.
 - That the real clock error and the real pairs are found, that the closer of two rivals wins, and
   that chance seldom yields a correction.
-- The limit on drift, and the count for the next best gap.
+- That the jumps are found, and the best division chosen. On generated quiet nights, that's compared
+  with a slow search of every division.
+- The limit on drift, and the count for the next best gap in each part's reach.
+- Finding the thin stretches, and the largest group in each.
 - That a path doesn't climb, and that sight lines meet in front of the cameras, above the horizon.
 - The reasons that go by a streak's looks, and which reason is given when several apply.
 - That the report names the option to raise when the clock is beyond its limit.

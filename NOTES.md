@@ -1,10 +1,7 @@
 # Notes
 
 ## Open questions about the spec
-- Should a jump need more evidence when the timing is loose? A steady clock is meant to keep its
-  one-line correction, but loose timing can meet every rule for a jump. On 1 of 700 simulated steady
-  nights, with gaps that scattered by 0.3 s, two parts had more pairs than one, and the report gave
-  a jump of 1.11 s. For now the rules for parts decide, since the gaps are all there is to go by.
+None.
 
 ## Rules that must always hold
 1. Two streaks are never paired just because they were close in time. Their sight lines have to
@@ -27,6 +24,7 @@
 - A piece may begin before the pair above it ends, or even begins. Its own speed and direction don't
   matter. If it fits pairs of two meteors, it goes to the meteor whose first pair is listed first.
 - The report says to split the night only if there's no correction because neither gap stands out.
+- The rules for parts alone decide whether the clock jumped, however loose the timing is.
 - A part's reach leaves out the two pairs that bound it. Every other pair in it may count toward the
   next best gap, even a piece of a neighbouring part's meteor.
 - A pair is in a part's reach if its path begins there. Between two parts, a mistimed pair's miss is

@@ -1,7 +1,9 @@
 # Notes
 
 ## Open questions about the spec
-None.
+- What should `--pair` do if its streaks fail the geometry, or if a streak is named with two
+  partners? A named pair is meant to be listed, but listing those would break rule 1, 2 or 3. For
+  now each is a bad option: exit 2, with no report, and a message that says why.
 
 ## Rules that must always hold
 1. Two streaks are never paired just because they were close in time. Their sight lines have to
@@ -15,12 +17,18 @@ None.
 7. Nearness in time alone never makes one pair a piece of another.
 8. The count of shared meteors is the number of listed pairs that aren't pieces.
 9. No pair is ever made by a part's line outside that part's reach.
+10. Naming a pair never changes the clock's correction, or whether there is one.
+11. A pair that's listed only because it was named always says that it was paired by hand.
+12. Without `--pair`, pairing by hand has no effect on the report.
 
 ## Other rules that a user would notice
 - A meteor's time goes by the first clock. An unpaired streak's goes by its own, as in its file.
 - A path runs from the first point that either camera saw to the last.
 - A pair whose view is too shallow isn't a shared meteor, since only its timing would vouch for it.
   Both streaks are listed as unpaired.
+- A named pair skips the tests of timing, and no others. Naming it twice is the same as once.
+- Named pairs get their streaks first. A streak that loses its partner that way may pair with
+  another. Otherwise it's a duplicate, with the usual words, even if it was the closer fit.
 - A piece may begin before the pair above it ends, or even begins. Its own speed and direction don't
   matter. If it fits pairs of two meteors, it goes to the meteor whose first pair is listed first.
 - The report says to split the night only if there's no correction because neither gap stands out.

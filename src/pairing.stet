@@ -9,7 +9,7 @@ import ./trajectory { Cameras, Trajectory, Verdict, solve }
 pub data Candidate { first: Size, second: Size, verdict: Verdict }
 
 // A pair of streaks and their path. A meteor that was recorded in pieces has one for each.
-pub data Meteor { first: Size, second: Size, path: Trajectory }
+pub data Meteor { first: Size, second: Size, path: Trajectory, is_by_hand: Bool = false }
 
 // The meteors are in the order of their first streaks. The votes and the candidates are kept to
 // explain the streaks that are left over. Only `pair` makes one, so its claims reach the report.
@@ -53,8 +53,15 @@ spec fn is_timed_in_reach(path: Trajectory, estimate: Estimate, tolerance: Durat
   }
 }
 
-pub fn pair(cameras: Cameras, firsts: [Streak], seconds: [Streak], limits: Limits) -> Pairing {
-  // Each path is the one that geometry gives for its own two streaks, and agrees with the clock.
+// The `named` pairs get their streaks first, whatever the clock says.
+pub fn pair(
+  cameras: Cameras,
+  firsts: [Streak],
+  seconds: [Streak],
+  limits: Limits,
+  named: [Meteor] = [],
+) -> Pairing {
+  // Each path is the one that geometry gives for its own two streaks.
   claim every meteor in result.meteors {
     meteor.first < firsts.size
       and meteor.second < seconds.size
@@ -63,13 +70,15 @@ pub fn pair(cameras: Cameras, firsts: [Streak], seconds: [Streak], limits: Limit
   }
 
   claim every meteor in result.meteors { meteor.path.plane_angle >= cameras.min_angle }
+
+  // Only a pair that's marked as made by hand may disagree with the clock.
   claim every meteor in result.meteors {
-    timing_miss(meteor.path, result.clock) <= limits.tolerance
+    meteor.is_by_hand or timing_miss(meteor.path, result.clock) <= limits.tolerance
   }
 
   // No pair is made by a part's line outside that part's reach.
   claim every meteor in result.meteors {
-    is_timed_in_reach(meteor.path, result.clock, limits.tolerance)
+    meteor.is_by_hand or is_timed_in_reach(meteor.path, result.clock, limits.tolerance)
   }
 
   // Two streaks that pass every test are never both left unpaired.
@@ -124,7 +133,7 @@ pub fn pair(cameras: Cameras, firsts: [Streak], seconds: [Streak], limits: Limit
   votes = gather_votes(cameras, firsts, seconds, limits.max_offset)
   estimate = jumps.follow(votes, limits)
   candidates = gather_candidates(cameras, firsts, seconds, estimate, limits.tolerance)
-  meteors = one_to_one(ranked(candidates, estimate, limits.tolerance))
+  meteors = one_to_one(named + ranked(candidates, estimate, limits.tolerance))
   left_out = thin.groups(estimate, spare_votes(votes, meteors), limits)
   Pairing { votes, clock: estimate, candidates, meteors, left_out }
 }

@@ -182,3 +182,36 @@ test "a streak at a time that the clock showed twice is in just one meteor" {
   pairs = pairs_across_jump([earlier.seen(west), later.seen(west)], [second])
   expect pairs.size == 7 and pairs.count(((_, partner)) => partner == 6) == 1
 }
+
+fn pairing_by_hand(firsts: [Streak], seconds: [Streak], first: Size, second: Size) -> Pairing {
+  :meteor(path) = solve(cameras, firsts[first], seconds[second]) else panic("they have a path")
+  pair(cameras, firsts, seconds, usual, [Meteor { first, second, path, is_by_hand: true }])
+}
+
+fn Pairing.marked_pairs(self) -> List<(Int, Int, Bool)> {
+  @meteors.map(meteor => (Int(meteor.first), Int(meteor.second), meteor.is_by_hand))
+}
+
+test "a named pair takes its usual place, whether or not the clock would have paired it" {
+  flights = hourly(3)
+  errors = [0s, each(0s, 2s, -1h), 0s]
+  seconds = List.filled_by(3, i => flights[i].seen(east, errors[i]))
+  expect pairing_by_hand(flights.map(flight => flight.seen(west)), seconds, 1, 1).marked_pairs()
+    == [(0, 0, false), (1, 1, true), (2, 2, false)]
+}
+
+test "a named pair beats closer partners, which are then free to pair with others" {
+  firsts = [Flight {}.seen(west), Flight { start: dusk + 300ms }.seen(west)]
+  seconds = [Flight {}.seen(east), Flight {}.seen(east, 300ms)]
+  expect pairs_of(firsts, seconds) == [(0, 0), (1, 1)]
+  expect pairing_by_hand(firsts, seconds, 0, 1).marked_pairs() == [(0, 1, true), (1, 0, false)]
+}
+
+test "a correction stands even if a named pair takes a streak that it rests on" {
+  flights = hourly(3)
+  firsts = flights.map(flight => flight.seen(west))
+  seconds = flights.map(flight => flight.seen(east, 42s)) + [flights[2].seen(east, 30m)]
+  found = pairing_by_hand(firsts, seconds, 2, 3)
+  expect found.marked_pairs() == [(0, 0, false), (1, 1, false), (2, 3, true)]
+  expect found.clock is :corrected(..) and found.clock == pairing_of(firsts, seconds).clock
+}

@@ -134,6 +134,10 @@ fn meteors_section(first: Station, second: Station, found: Pairing) -> Text {
   for i, meteor in found.meteors {
     path = meteor.path
     section.add("  {pair_text(first, second, meteor)} at {time.format_ms(path.start)}")
+    if meteor.is_by_hand {
+      section.add(", paired by hand with the second clock {error_text(path.gap)}")
+    }
+
     if first_pieces[i] is some(above) {
       section.add(", a piece of {pair_text(first, second, found.meteors[above])}")
     }

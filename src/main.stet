@@ -4,6 +4,7 @@
 import cli
 import io
 import system
+import ./by_hand
 import ./clock
 import ./pairing
 import ./report
@@ -19,9 +20,10 @@ data Options {
   tolerance: clock.Tolerance = 500ms,    // how far a pair's timing may be from the corrected clock
   min_pairs: clock.MinPairs = 4,         // the independent pairs that a clock correction needs
   min_angle: trajectory.Degrees = 10.0,  // the least angle between the cameras' planes, in degrees
+  pair: List<by_hand.PairName>,          // a streak of each station, to pair whatever their gap
 }
 
-Options is cli.Cli { first as "FIRST", second as "SECOND" }
+Options is cli.Cli { first as "FIRST", second as "SECOND", pair as "--pair A+B" }
 
 data Failure { exit_code: u8, message: Text }
 
@@ -46,7 +48,11 @@ fn run(options: Options) {
     min_pairs: options.min_pairs,
   }
 
-  found = pairing.pair(cameras, first.streaks, second.streaks, limits)
+  named = by_hand.meteors(cameras, first, second, options.pair) catch refusal {
+    fail Failure { exit_code: 2, message: "--pair: {report.refusal_text(refusal)}" }
+  }
+
+  found = pairing.pair(cameras, first.streaks, second.streaks, limits, named)
   io.with_stdout(print => print(report.text(first, second, found, limits))) catch e {
     fail Failure { exit_code: 3, message: "the report is incomplete: {e.text()}" }
   }

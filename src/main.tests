@@ -63,11 +63,14 @@ fn golden_file(night: Str, name: Str) -> Text {
   panic("that's a golden file")
 }
 
+fn run_on_golden(night: Str, options: Str) -> CommandResult {
+  for name in ["alpha.csv", "beta.csv"] { write_file("./{name}", golden_file(night, name)) }
+  run_command("alpha.csv beta.csv {options}".trim())
+}
+
 fn expect_golden_report(night: Str, options: Str = "", report: Str = "report.txt") {
   with_tool(() => {
-    for name in ["alpha.csv", "beta.csv"] { write_file("./{name}", golden_file(night, name)) }
-    expect run_command("alpha.csv beta.csv {options}".trim())
-      == CommandResult { stdout: golden_file(night, report) }
+    expect run_on_golden(night, options) == CommandResult { stdout: golden_file(night, report) }
   })
 }
 
@@ -413,6 +416,79 @@ test "the report names each option whose limit the clock is beyond, and none if 
     if offset.abs() <= 10m and hourly_drift.abs() <= 2s {
       expect report.contains("Shared meteors: 10") and not report.contains("raise")
     }
+  })
+}
+
+test "a named pair is listed with its own gap, whatever the clock says" with scenarios {
+  (night, options) = each(
+    ("one_fireball", "--pair A2+B1"),
+    ("three_pairs_behind", "--pair 'A3 + B3' --pair A1+B1"),
+    ("one_mistimed", "--pair A3+B3 --pair A5+B5"),
+    ("pieces_an_hour_behind", "--pair A1+B1 --pair A2+B2"),
+  )
+
+  expect_golden_report(night, options, "by_hand.txt")
+}
+
+test "a named pair doesn't count toward a thin stretch" with scenarios {
+  expect_golden_report("thin_stretch", "--pair A8+B8", "by_hand.txt")
+}
+
+test "a pair that's named twice is listed once" with scenarios {
+  expect_golden_report("one_fireball", "--pair A2+B1 --pair ' A2 +B1 '", "by_hand.txt")
+}
+
+test "a pair's name is split at its first +, and keeps the spaces inside a name" with scenarios {
+  with_tool(() => {
+    write_file("west", cloudy_night("West", "141") + rows_of(Flight {}.seen(sky.west, 0s, "a b")))
+    write_file("east", cloudy_night("East", "142") + rows_of(Flight {}.seen(sky.east, 1h, "c+d")))
+    expect prints("--pair 'a b+c+d'", "  a b + c+d at ")
+  })
+}
+
+fn refused_pair(message: Str) -> CommandResult {
+  CommandResult { exit_code: 2, stderr: "meteors: --pair: {message}\n" }
+}
+
+test "a pair with no +, or with a name that its station lacks, is a bad option" with scenarios {
+  (value, message) = each(
+    ("A2", "must be two streaks' names with a + between, like A2+B1 (see --help)"),
+    ("A2+B9", `Beta has no streak called "B9"`),
+    ("B1+A2", `Alpha has no streak called "B1"`),
+    ("A2+", `Beta has no streak called ""`),
+    ("'A2+\u{1b}[2J'", `Beta has no streak called "\x1b[2J"`),
+  )
+
+  with_tool(() => {
+    expect run_on_golden("one_fireball", "--pair {value}") == refused_pair(message)
+  })
+}
+
+test "a streak can't be named with two partners, though it fits both" with scenarios {
+  with_tool(() => {
+    write_meteors([0s, 0s])
+    expect run_command("west east --pair W0+E1 --pair W0+E0")
+      == refused_pair("West's W0 can't be in two pairs")
+    expect run_command("west east --pair W0+E1 --pair W1+E1")
+      == refused_pair("East's E1 can't be in two pairs")
+  })
+}
+
+test "a named pair that fails the geometry is refused, with the reason" with scenarios {
+  flash = Flight { end: place(-34.001, 141.5, 105.0) }
+  (options, message) = each(
+    (
+      "W0+E0 --min-angle 75",
+      "W0 can't be paired with E0 (too shallow: its plane crosses E0's at only 70.4°)",
+    ),
+    ("W0+E1", "W0 can't be paired with E1 (can't be checked: E1 is too short or crooked)"),
+    ("W1+E0", "E0 can't be paired with W1 (can't be checked: W1 is too short or crooked)"),
+    ("W0+E2", "W0 can't be paired with E2 (coincidence with E2: their speeds disagree)"),
+  )
+
+  with_tool(() => {
+    write_night([Flight {}, flash], [Flight {}, flash, Flight { speed_km_s: 60.0 }], 42s)
+    expect run_command("west east --pair {options}") == refused_pair(message)
   })
 }
 

@@ -2,6 +2,7 @@
 import printf
 import time
 import unicode
+import ./by_hand { Refusal }
 import ./clock { Estimate, Fit, Limits, Part }
 import ./earth { Place }
 import ./pairing { Meteor, Pairing }
@@ -179,6 +180,15 @@ fn reason_text(reason: Reason, other: Station, estimate: Estimate) -> Text {
     :clock_unknown(partner, gap) => "clock unknown: would fit {other.streaks[partner].name} if the second clock were {error_text(gap)}"
     :alone => "one camera only: {other.name} recorded nothing then"
       + if estimate is :corrected(..) { "" } else { ", if the clocks agree" }
+  }
+}
+
+pub fn refusal_text(refusal: Refusal) -> Text {
+  match refusal {
+    :unknown(streak, station) => "{station} has no streak called \"{streak}\""
+    :two_partners(streak, station) => "{station}'s {streak} can't be in two pairs"
+    :rejected(streak, partner, why) =>
+      "{streak} can't be paired with {partner} ({rejection_text(why, partner)})"
   }
 }
 

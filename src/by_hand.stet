@@ -3,7 +3,7 @@
 import ./pairing { Meteor }
 import ./station { Station }
 import ./streak { Streak }
-import ./trajectory { Cameras, Rejection, Trajectory, solve }
+import ./trajectory { Cameras, Rejection, Trajectory, solve_at_any_gap }
 
 pub type PairName = Text
   where it.has('+'), "must be two streaks' names with a + between, like A2+B1"
@@ -51,7 +51,7 @@ fn position_in(station: Station, name: Str) -> Size {
 }
 
 fn path_of(cameras: Cameras, first: Streak, second: Streak) -> Trajectory {
-  match solve(cameras, first, second) {
+  match solve_at_any_gap(cameras, first, second) {
     :meteor(path) => path
     // This rejection blames the partner, which has to be the streak that isn't straight.
     :rejected(:no_plane) if second.shape is :straight(_) =>

@@ -434,6 +434,21 @@ test "a named pair doesn't count toward a thin stretch" with scenarios {
   expect_golden_report("thin_stretch", "--pair A8+B8", "by_hand.txt")
 }
 
+test "a named pair has the same path even if the second clock lost its date" with scenarios {
+  date = each("2026-12-13", "2016-01-01", "1970-01-01", "0001-01-01", "9999-12-31")
+  with_tool(() => {
+    write_file("west", golden_file("one_fireball", "alpha.csv"))
+    write_file("east", golden_file("one_fireball", "beta.csv").replace("2026-12-14", date))
+    expect prints(
+      "--pair A2+B1",
+      """
+        from 100.0 km over 34.600°S 141.300°E to 86.5 km over 34.463°S 141.348°E
+            30.0 km/s for 0.70 s, radiant RA 339.5° Dec -76.3°, planes cross at 71°
+        """,
+    )
+  })
+}
+
 test "a pair that's named twice is listed once" with scenarios {
   expect_golden_report("one_fireball", "--pair A2+B1 --pair ' A2 +B1 '", "by_hand.txt")
 }

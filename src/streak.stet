@@ -45,6 +45,17 @@ pub fn Streak.arc_degrees(self) -> F64 {
   degrees_between(@samples[0].direction, @samples[@samples.size - 1].direction)
 }
 
+// The same streak, if it was really seen at `time`. Its sight lines were worked out for its own
+// clock's date, and the Earth's axis moves among the stars over the years. They stay turned about
+// that axis by the clock's error.
+pub fn Streak.precessed_to(self, time: Moment) -> Streak {
+  error = @middle() - time
+  Streak(@name, @samples.map(sample => {
+    sight = earth.sky_direction_of(sample.direction, sample.time).vector_at(sample.time - error)
+    Sample { ..sample, direction: earth.turned_east(sight, -earth.turn_in(error)) }
+  }))
+}
+
 fn shape_of(samples: Samples) -> Shape {
   first = samples[0].direction
   if samples.all(sample => degrees_between(first, sample.direction) < min_arc_degrees) {

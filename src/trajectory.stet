@@ -107,6 +107,11 @@ pub fn solve(cameras: Cameras, first: Streak, second: Streak) -> Verdict {
   :meteor(path)
 }
 
+// The same, even if the second clock is years out, as when it starts again from 1970.
+pub fn solve_at_any_gap(cameras: Cameras, first: Streak, second: Streak) -> Verdict {
+  solve(cameras, first, second.precessed_to(first.middle()))
+}
+
 // `heading` is a unit vector.
 data Line { point: Vector, heading: Vector }
 

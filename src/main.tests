@@ -507,6 +507,56 @@ test "a named pair that fails the geometry is refused, with the reason" with sce
   })
 }
 
+// A meteor that both cameras saw, and whether the operator names it.
+data Sighting { timing: Timing, is_named: Bool }
+type Sightings = List<Sighting> where it.size <= 10
+
+fn correction_lines(report: Str) -> List<Text> {
+  lines = report.cut_text("Shared meteors").0.lines()
+  lines.filter(line => not line.contains("may have jumped")).map(line => "{line}")
+}
+
+test "naming pairs marks just those, and leaves the correction and the other pairs alone" (
+  sightings: Sightings,
+) with scenarios {
+  var options = ""
+  for i, sighting in reverse sightings {
+    if sighting.is_named { options.add(" --pair W{i}+E{i}") }
+  }
+
+  with_tool(() => {
+    write_meteors(sightings.map(sighting => sighting.timing.error))
+    before = run_command("west east --min-pairs 2").stdout
+    after = run_command("west east --min-pairs 2{options}").stdout
+    expect correction_lines(after) == correction_lines(before)
+    for i, sighting in sightings {
+      line_before = before.lines().first_where(line => line.starts_with("  W{i} "))
+        else panic("every streak is listed")
+      [line] = after.lines().filter(each => each.starts_with("  W{i} "))
+        else panic("every streak is listed once")
+      expect after.contains("\n  E{i} ") != line.contains(" + ")
+      if sighting.is_named {
+        gap = sighting.timing.error.seconds()
+        expect line.starts_with("  W{i} + E{i} at ")
+          and line.contains("Z, paired by hand with the second clock {gap}.00 s ")
+      } else if line.contains(" + ") or line_before.contains(" + ") {
+        expect line == line_before
+      }
+    }
+  })
+}
+
+test "a streak whose partner was named with another is a duplicate" with scenarios {
+  with_tool(() => {
+    write_night([Flight {}], [Flight {}, Flight { start: dusk + 2s }], 0s)
+    report = run_command("west east --pair W0+E1").stdout
+    expect report.contains("Shared meteors: 1\n") and report.contains("  W0 + E1 at ")
+    expect report.ends_with(
+      "  E0  2026-12-14T12:00:00.000Z  duplicate: W0 fits another streak better\n"
+    )
+  })
+}
+
 test "each option takes effect" with scenarios {
   with_tool(() => {
     write_meteors([42s, 43s, 44s, 45s])

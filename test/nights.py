@@ -13,8 +13,8 @@ from simulator import night, position, ra_dec, unit
 METEOR = re.compile(r"  (\w+) \+ (\w+) at \S+\.\d{3}Z\n    from (\S+) km over (\S+)°S (\S+)°E.*\n    (\S+) km/s")
 
 
-def run():
-    command = [os.environ["PROGRAM"], "mildura.csv", "renmark.csv"]
+def run(*options):
+    command = [os.environ["PROGRAM"], "mildura.csv", "renmark.csv", *options]
     return subprocess.run(command, check=True, capture_output=True, encoding="utf-8",
                           timeout=60).stdout
 
@@ -73,6 +73,15 @@ def check_night(seed, offset, drift, most_false=0, jumps=(), **counts):
           f"{len(meteors) - len(true)} false")
 
 
+def check_named(seed, **counts):
+    """Naming every pair that the clock found changes only their headings."""
+    night(".", seed, offset=130, drift=-0.7, **counts)
+    report = run()
+    options = [f"--pair={first}+{second}" for first, second, *_ in METEOR.findall(report)]
+    unmarked, marks = re.subn(r", paired by hand with the second clock \S+ s ahead", "", run(*options))
+    assert marks == len(options) > 0 and unmarked == report, (seed, marks, len(options))
+
+
 def check_nothing_shared(seed, lone):
     night(".", seed, shared=0, lone=lone, clutter=0, shower_share=0.8)
     report = run()
@@ -99,3 +108,4 @@ hourly = [(3600 * hour, jump) for hour, jump in enumerate([-128, 1.5, 400, -400,
 for jumps in [[], [(12600, -127.5)], hourly]:
     check_night(9, 130, -0.7, most_false=5, jumps=jumps,
                 shared=1500, lone=1000, clutter=500, shower_share=0.8)
+check_named(9, shared=1500, lone=1000, clutter=500, shower_share=0.8)

@@ -14,12 +14,40 @@ pub type Refusal =
   | two_partners(streak: Text, station: Text)
   | rejected(streak: Text, partner: Text, why: Rejection)
 
+spec fn is_name_of(name: PairName, meteor: Meteor, first: Station, second: Station) -> Bool {
+  positions(name, first, second) returns (i, j) and meteor.first == i and meteor.second == j
+}
+
 pub fn meteors(
   cameras: Cameras,
   first: Station,
   second: Station,
   names: [PairName],
 ) -> List<Meteor> {
+  claim if succeeds { pairing.share_no_streak(result) }
+  claim if succeeds {
+    every meteor in result { meteor.path.plane_angle >= cameras.min_angle }
+  }
+
+  claim if succeeds {
+    every meteor in result {
+      meteor.is_by_hand and pairing.has_own_path(meteor, cameras, first.streaks, second.streaks)
+    }
+  }
+
+  // No name is passed over in silence, and no pair is made up.
+  claim if succeeds {
+    every name in names {
+      any meteor in result { is_name_of(name, meteor, first, second) }
+    }
+  }
+
+  claim if succeeds {
+    every meteor in result {
+      any name in names { is_name_of(name, meteor, first, second) }
+    }
+  }
+
   var named = List<Meteor>()
   for name in names {
     (i, j) = positions(name, first, second)

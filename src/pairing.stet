@@ -3,7 +3,7 @@ import ./clock { Estimate, Fit, Limits, Vote }
 import ./jumps
 import ./streak { Streak }
 import ./thin
-import ./trajectory { Cameras, Trajectory, Verdict, solve }
+import ./trajectory { Cameras, Trajectory, Verdict, solve, solve_at_any_gap }
 
 // Two streaks that were seen together by the corrected clock, and what geometry says of them.
 pub data Candidate { first: Size, second: Size, verdict: Verdict }
@@ -35,6 +35,22 @@ pub spec fn share_no_streak(meteors: [Meteor]) -> Bool {
   }
 }
 
+// The path is the one that geometry gives for the pair's own two streaks.
+pub spec fn has_own_path(
+  meteor: Meteor,
+  cameras: Cameras,
+  firsts: [Streak],
+  seconds: [Streak],
+) -> Bool {
+  first = firsts.get(meteor.first) else return false
+  second = seconds.get(meteor.second) else return false
+  if meteor.is_by_hand {
+    solve_at_any_gap(cameras, first, second) is :meteor(path) and identical(path, meteor.path)
+  } else {
+    solve(cameras, first, second) is :meteor(path) and identical(path, meteor.path)
+  }
+}
+
 // The vote has this path's time and gap, and the path is good enough to vote.
 spec fn is_vote_of(vote: Vote, path: Trajectory, max_offset: Duration) -> Bool {
   vote.time == path.start
@@ -61,14 +77,30 @@ pub fn pair(
   limits: Limits,
   named: [Meteor] = [],
 ) -> Pairing {
-  // Each path is the one that geometry gives for its own two streaks.
-  claim every meteor in result.meteors {
-    meteor.first < firsts.size
-      and meteor.second < seconds.size
-      and solve(cameras, firsts[meteor.first], seconds[meteor.second]) is :meteor(path)
-      and identical(path, meteor.path)
+  proved require share_no_streak(named)
+  proved require every meteor in named { meteor.path.plane_angle >= cameras.min_angle }
+  proved require every meteor in named {
+    meteor.is_by_hand and has_own_path(meteor, cameras, firsts, seconds)
   }
 
+  // Every named pair is listed, and no other is marked as made by hand.
+  claim every each in named {
+    any meteor in result.meteors { identical(each, meteor) }
+  }
+
+  claim every meteor in result.meteors {
+    if meteor.is_by_hand {
+      any each in named { identical(each, meteor) }
+    }
+  }
+
+  // The named pairs have no say in the correction.
+  claim identical(
+    result.clock,
+    jumps.follow(gather_votes(cameras, firsts, seconds, limits.max_offset), limits),
+  )
+
+  claim every meteor in result.meteors { has_own_path(meteor, cameras, firsts, seconds) }
   claim every meteor in result.meteors { meteor.path.plane_angle >= cameras.min_angle }
 
   // Only a pair that's marked as made by hand may disagree with the clock.
@@ -269,6 +301,7 @@ fn ranked(candidates: [Candidate], estimate: Estimate, tolerance: Duration) -> L
   }
 
   claim every meteor in result { is_timed_in_reach(meteor.path, estimate, tolerance) }
+  claim every meteor in result { not meteor.is_by_hand }
 
   var passed = List<Meteor>()
   for at, candidate in candidates {
@@ -299,6 +332,15 @@ fn one_to_one(proposed: [Meteor]) -> List<Meteor> {
   // A pair is only dropped if one of its streaks went to another.
   claim every each in proposed {
     any meteor in result { meteor.first == each.first or meteor.second == each.second }
+  }
+
+  // A pair is kept if none before it asks for either of its streaks.
+  claim every j in 0..proposed.size {
+    if every i in 0..j {
+      proposed[i].first != proposed[j].first and proposed[i].second != proposed[j].second
+    } {
+      any meteor in result { identical(proposed[j], meteor) }
+    }
   }
 
   var kept = List<Meteor>()

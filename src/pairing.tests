@@ -184,7 +184,8 @@ test "a streak at a time that the clock showed twice is in just one meteor" {
 }
 
 fn pairing_by_hand(firsts: [Streak], seconds: [Streak], first: Size, second: Size) -> Pairing {
-  :meteor(path) = solve(cameras, firsts[first], seconds[second]) else panic("they have a path")
+  :meteor(path) =
+    solve_at_any_gap(cameras, firsts[first], seconds[second]) else panic("they have a path")
   pair(cameras, firsts, seconds, usual, [Meteor { first, second, path, is_by_hand: true }])
 }
 

@@ -83,9 +83,26 @@ more.
 | `--tolerance` | `500ms` | 10ms to 1m | How far a pair's timing may be from the corrected clock |
 | `--min-pairs` | `4` | 2 or more | The independent pairs that each part of a correction needs |
 | `--min-angle` | `10` | 1 to 90 | The least angle between the cameras' planes, in degrees |
+| `--pair` | none | | Two streaks to pair by hand, as in `A2+B1`. It may be given more than once. |
 
 It exits with 0 after a report, even an empty one, with 1 for a mistake in a file, with 2 for a bad
 option or a file that can't be read, and with 3 if the report couldn't be written.
+
+## Pairing by hand
+
+If the cameras shared too few meteors to correct the clock, but you know a pair from the videos,
+name it with `--pair A2+B1`: a streak of the first station, and then one of the second. The value is
+split at its first `+`, and spaces around a name are ignored. The pair is listed and counted with
+the shared meteors whatever its time gap, and its heading gives that gap:
+
+    A2 + B1 at 2026-12-14T11:50:00.000Z, paired by hand with the second clock 41.00 s ahead
+
+Naming a pair never changes the clock's correction. Its path goes by the first clock, so name the
+station that you trust first. The report doesn't remind you of that for a named pair's gap.
+
+A named pair still has to pass the geometry below. One that doesn't is a bad option, and the message
+gives the test that it failed. So is a value with no `+`, a name that its station doesn't have, or a
+streak that's named with two partners.
 
 ## How it decides
 
@@ -160,8 +177,11 @@ Proved, of the lists that the report is written from:
 - Every meteor's path was worked out from its own two streaks, which are both straight. It has a
   height and a speed in the ranges above. Both cameras saw it fly the same way, over at least a
   third of the shorter track, at speeds within 20%. So timing alone never makes a pair.
-- Every meteor's timing is within `--tolerance` of the corrected clock, or of the clocks as they are
-  if there's no correction. With one, that's by the line of a part in whose reach the meteor begins.
+- Unless it's marked as paired by hand, every meteor's timing is within `--tolerance` of the
+  corrected clock, or of the clocks as they are if there's no correction. With one, that's by the
+  line of a part in whose reach the meteor begins.
+- If no `--pair` is refused, every named pair is listed and marked as paired by hand, and no other
+  pair is marked. The correction is the same whichever pairs are named.
 - No path's planes cross at less than `--min-angle`, and neither camera looks within 5° of along it,
   from ahead or from behind.
 - Every part of a correction rests on at least `--min-pairs` independent pairs. Each is two real
@@ -198,6 +218,9 @@ for pieces. They cover a run that finishes, and don't rule out a panic. These ar
 - That a path doesn't climb, and that sight lines meet in front of the cameras, above the horizon.
 - The reasons that go by a streak's looks, and which reason is given when several apply.
 - That the report names the option to raise when the clock is beyond its limit.
+- Finding the streaks that `--pair` names, refusing it only for the reasons above, and writing
+  "paired by hand" for each marked pair. Also that a named pair's second streak is rightly moved to
+  the first's date, which is done before its geometry is tested.
 - That `Shared meteors:` is the number of listed pairs that aren't pieces.
 - That a report with no correction says what depends on the clocks, and that one with a correction
   warns of a rough drift or of a large error.

@@ -171,57 +171,61 @@ peak, with 3,000 streaks at each station, takes about a second, or a few with a 
 
 ## What's proved, and what's tested
 
-Proved, of the lists that the report is written from:
+These are proved of what the program finds, before it's written out as a report:
 
 - No streak is in two meteors, and each streak that's in none is listed once as unpaired.
 - Every meteor's path was worked out from its own two streaks, which are both straight. It has a
   height and a speed in the ranges above. Both cameras saw it fly the same way, over at least a
   third of the shorter track, at speeds within 20%. So timing alone never makes a pair.
-- Unless it's marked as paired by hand, every meteor's timing is within `--tolerance` of the
-  corrected clock, or of the clocks as they are if there's no correction. With one, that's by the
-  line of a part in whose reach the meteor begins.
-- If no `--pair` is refused, every named pair is listed and marked as paired by hand, and no other
-  pair is marked. The correction is the same whichever pairs are named.
 - No path's planes cross at less than `--min-angle`, and neither camera looks within 5° of along it,
   from ahead or from behind.
-- Every part of a correction rests on at least `--min-pairs` independent pairs. Each is two real
-  streaks that pass the geometry, with speeds within 10%. Its gap is its own, and is within
-  `--max-offset`, and within `--tolerance` of the part's line.
-- A part's pairs all come at least 10 s before any later part's, and share no streak with them.
-- Every jump is over twice `--tolerance`, and the parts on both sides each have `--min-pairs` pairs
-  that are beyond `--tolerance` from the other's line.
-- The pairs that a thin stretch leaves out have both their streaks unpaired.
+- Unless it's paired by hand, every meteor's timing is within `--tolerance` of the correction for
+  that part of the night. With no correction, the clocks are taken as they are.
 - Two streaks that were seen together, and pass the geometry and the timing, are never both left
   unpaired.
+- If no `--pair` is refused, every named pair is listed and marked as paired by hand, and no other
+  pair is marked. The correction is the same whichever pairs are named.
+- Every part of a correction rests on at least `--min-pairs` independent pairs. Each pair passes the
+  geometry, with speeds within 10%. Its gap is within `--max-offset`, and within `--tolerance` of
+  that part's correction.
+- A part's pairs all come at least 10 s before any later part's, and share no streak with them.
+- Every jump that's reported is over twice `--tolerance`. The parts on either side each have
+  `--min-pairs` pairs that the other's correction doesn't fit.
+- "The clock may have jumped" counts only pairs whose streaks are both unpaired.
 - A pair is only called a piece if it begins within 3 km of where an earlier pair of that meteor
-  would be by then, so nearness in time alone never makes one. Every pair that meets the rule for
-  pieces is called one. It names a pair above it that's no piece, the first that would do.
+  would be by then, so nearness in time alone never makes one. A piece names its meteor's first
+  pair. If two meteors would do, it's the one that's listed first.
 - A reason that names a streak of the other camera gives what the tests found for those two streaks.
-  "One camera only" is never said of a streak that was seen together with one of the other's.
+  For a duplicate, that's only that they passed, and not that another streak fits better. After
+  `--pair`, the report can say "fits another streak better" of a worse fit.
+- "One camera only" is never said of a streak that was seen together with one of the other's.
 
-"Seen together" means that two streaks overlap in time, give or take `--tolerance`, by the line of
-any part that reaches the first camera's streak. If the clock's error or one of its jumps wasn't
-found, a meteor that both cameras saw can still be missed.
+"Seen together" means that two streaks overlap in time, give or take `--tolerance`, by the
+correction that was found. Nothing proves that it's the right one, or that one is found at all. If
+the clock's error or a jump is missed, a meteor that both cameras saw can be left unpaired, and
+called "one camera only".
 
-The proofs stop at the heights, speeds, angles, distances and gaps as the program computes them, and
-at its word on which streaks are straight, which were seen together and which pairs meet the rule
-for pieces. They cover a run that finishes, and don't rule out a panic. These are only tested:
+The proofs take the program's word for heights, speeds, angles, distances and gaps, and for which
+streaks are straight or overlap in time. They don't rule out a crash. These are only tested:
 
 - That it computes those things rightly. They're compared with published values, with generated
   flights, and with simulated nights whose truth is known.
 - That the real clock error and the real pairs are found, that the closer of two rivals wins, and
   that chance seldom yields a correction.
 - That the jumps are found, and the best division chosen. On generated quiet nights, that's compared
-  with a slow search of every division.
+  with a slow search of every division. On a busy night, even a large jump can be missed
+  (REVIEWS.md, bug 1).
 - The limit on drift, and the count for the next best gap in each part's reach.
 - Finding the thin stretches, and the largest group in each.
 - That a path doesn't climb, and that sight lines meet in front of the cameras, above the horizon.
 - The reasons that go by a streak's looks, and which reason is given when several apply.
-- That the report names the option to raise when the clock is beyond its limit.
+- That the report names the option to raise when the clock is beyond its limit all night. If the
+  clock jumps to beyond `--max-offset`, later meteors can be lost with no such advice.
 - Finding the streaks that `--pair` names, refusing it only for the reasons above, and writing
   "paired by hand" for each marked pair. Also that a named pair's second streak is rightly moved to
   the first's date, which is done before its geometry is tested.
-- That `Shared meteors:` is the number of listed pairs that aren't pieces.
+- That every piece is recognised, with a pause of up to 2 s and no more, and that `Shared meteors:`
+  is the number of listed pairs that aren't pieces.
 - That a report with no correction says what depends on the clocks, and that one with a correction
   warns of a rough drift or of a large error.
 - Reading the files and the options, and writing the report. On generated nights, each streak in the

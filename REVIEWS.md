@@ -90,3 +90,97 @@ README.md's other limits are much as it says. A fixed mount at 9 minutes moved p
 and lost 27 of 277 meteors. As many were lost when the first clock jumped back 9 minutes. A
 file cut inside its last number moved a named pair's radiant by 0.7°, without complaint. 20,000
 streaks took 35 s, but 97 s with six jumps, against README.md's "up to a minute".
+
+## 2027-01-08, again, where the first review didn't look
+
+The program hasn't changed, so the two bugs above still stand. Tried on the built program:
+
+- Some 4,000 nights with a steady clock and few or no shared meteors, most of them with several
+  settings. On six, the count for the next best gap was compared with a slow search.
+- A second simulator, with stations from 80°S to 78°N and up to 1,000 km apart, dates from 1999 to
+  2060, 5 to 1,000 frames a second, and noise of up to 0.1°.
+- Clocks that bend, slew or jump every ten minutes, up to 30 nights in one file, clusters of meteors,
+  streaks of two rows, and wide limits on a shower's peak.
+- Line endings, encodings, forms of time, years from 0 to 9999, a leap second, comments that look
+  like headings, control characters in names, and a report given as input.
+
+Nothing panicked. Without noise, radiants were within 0.1° and speeds within 0.4% at every latitude.
+Three bugs were found. `night` is from test/simulator.py, and each run is
+`meteors mildura.csv renmark.csv`.
+
+### Bug 3: a steady clock is said to have jumped by minutes, and chance pairs replace real ones
+
+Use `night(".", 229, 30, 1000, 0, 41.5, 0.6, 0.8)`, whose clock never jumps.
+
+**The right answer** is one part, with 27 real meteors and 1 chance pair, as `--min-pairs 6` gives.
+The ticket on jumps said that "a steady clock keeps today's correction and meteors", and README.md's
+limits say only that chance can bring up "The clock may have jumped".
+
+**The program** states `Jump: 369.13 s back`, with no doubt, and lists five more chance pairs as
+meteors. It loses two real ones: M969 goes to R948 in place of R969, and M1024 is "one camera only".
+
+It's rare: 6 of 1,800 steady nights with 800 to 3,000 lone meteors at each station, and none with 600
+or fewer. With `--min-pairs 3` it's up to 4 nights in 100. Four of the six, including this one, meet
+README.md's rules for parts, so the owner may have to change a rule. The other two show bug 4.
+
+### Bug 4: the next best gap is undercounted, so a correction is made that the rules forbid
+
+Run this beside a copy of test/simulator.py:
+
+```python
+import random, simulator
+from simulator import Camera, meteor
+simulator.JITTER_SECONDS = 0
+rng = random.Random(1)
+both = [Camera("Mildura", (-34.19, 142.16, 0.05)), Camera("Renmark", (-34.17, 140.75, 0.02))]
+for minute, gap in [(5, 41), (15, 41), (25, 41), (35, 41), (45, 41), (55, 41),
+                    (10, 137), (22, 136.1), (38, 137), (43, 136.1)]:
+    both[1].offset = gap
+    meteor(rng, both, minute * 60, False)
+for camera in both:
+    camera.write(f"{camera.name.lower()}.csv")
+```
+
+**The right answer** is `Clock: not corrected`, with 6 pairs against 4, since a correction needs more
+than twice the next best gap's pairs. The last four are within 0.45 s of one gap, and by themselves
+the program gives them a correction, with "Independent pairs that agree: 4".
+
+**The program** corrects the clock, and says `On the next best gap: 2`.
+
+It happens unprompted on `night(".", 14, 40, 1500, 0, 41.5, 0.6, 0.8)`. That steady clock is given
+jumps of 292 s forward and 293 s back, which add six chance pairs and lose two real ones. The middle
+part shows 6 pairs against 2, but M710 + R740, M747 + R778, M798 + R843 and M818 + R861 are in its
+reach, and agree on 136.48 s.
+
+### Bug 5 (small): following the report's advice on a shower's peak takes minutes
+
+Use `night(".", 9, 1500, 1000, 500, 41.5, 8, 0.8, [(3600 * h, -8) for h in range(1, 7)])`, whose
+clock gains 8 s an hour and is set back hourly. The report advises raising `--max-offset` and
+`--max-drift`, so add `--max-offset 2h --max-drift 60`.
+
+**The right answer** takes seconds. README.md gives "a few" for such a peak, with no word on the
+options, and `--max-drift 10` finds the same 1,415 meteors in 6 s.
+
+**The program** finds them in 151 s.
+
+### More gaps for the owner to decide
+
+The worst come first.
+
+9. **A slip in a station's position gives wrong paths in a clean report.** On
+   `night(".", 1, 300, 0, 0, 41.5, 0.6)`, writing Renmark's 140°45' as `140.45`, not `140.75`, moved
+   heights by typically 21 km, and still listed 263 of 277 meteors. Writing 34°10' as `-34.10` lost
+   166 of them. Neither report suggests checking the position.
+10. **A rough path is printed as exactly as a good one.** For faint meteors up to 350 km away, with
+    0.05° of noise, 13 of 164 radiants were over 10° out, and one speed was 55% out. All passed
+    `--min-angle`.
+11. **A long fireball is called an aircraft on the very night that `--pair` is for.** One of 10.5 s
+    at 12.4 km/s, alone and with the clock 41 s out, is "aircraft or satellite" at both stations,
+    though it passes the geometry and votes. Its partner isn't named. `--pair` gives its path.
+12. **One stray row makes a meteor an insect.** With one row of each of Renmark's streaks moved by
+    1°, 57 of 277 meteors were left, and 239 streaks were called insects.
+13. **A meteor that neither slows nor swerves can count twice.** With two pieces of 0.2 s that were
+    1.8 s apart, the simulator's usual noise in directions did that to 18 of 224, and to 53 with its
+    noise in timing too. README.md gives only a longer pause, slowing and swerving as causes.
+14. **A wrong date can't always be corrected.** With the second clock a day and 41 s ahead,
+    `--max-offset 24h` finds nothing, and the report says to raise it, though 24h is its most.

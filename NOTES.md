@@ -1,9 +1,7 @@
 # Notes
 
 ## Open questions about the spec
-- What should `--pair` do if its streaks fail the geometry, or if a streak is named with two
-  partners? A named pair is meant to be listed, but listing those would break rule 1, 2 or 3. For
-  now each is a bad option: exit 2, with no report, and a message that says why.
+None.
 
 ## Rules that must always hold
 1. Two streaks are never paired just because they were close in time. Their sight lines have to

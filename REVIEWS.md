@@ -68,8 +68,8 @@ These follow the rules as they're written, but could hurt a user. The worst come
    minutes out, 92 of 277 true pairs were listed when named, typically 21 km from their true place.
    The rest were refused, and a refusal doesn't suggest the other order either. For one, use bug 2's
    night with `offset=1800`, and `--pair R272+M272`.
-3. **`--pair` refuses a real fireball that cloud partly hid,** and calls it a coincidence. This is
-   the open question in NOTES.md. If one camera saw the first 55% and the other the last 55%, 166 of
+3. **`--pair` refuses a real fireball that cloud partly hid,** and calls it a coincidence. The owner
+   has since let that stand. If one camera saw the first 55% and the other the last 55%, 166 of
    200 were refused for covering different stretches. If both saw only the last 40%, 78 were refused
    for their height, since a path has to begin 60 km up.
 4. **Chance pairs can bend the drift, which isn't called rough.** With 30 shared meteors in the first

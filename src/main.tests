@@ -293,6 +293,10 @@ test "three pairs after a jump are pointed out, and corrected if three are enoug
   expect_golden_report("thin_stretch", "--min-pairs 3", "min_pairs_3.txt")
 }
 
+test "a jump to or from beyond --max-offset doesn't go unmentioned" with scenarios {
+  expect_golden_report(each("jump_beyond_limit", "unchecked_evening"))
+}
+
 test "two gaps that take turns aren't a jump" with scenarios {
   expect_golden_report("gaps_that_alternate")
 }

@@ -297,6 +297,65 @@ test "a jump to or from beyond --max-offset doesn't go unmentioned" with scenari
   expect_golden_report(each("jump_beyond_limit", "unchecked_evening"))
 }
 
+// Something that's left unpaired, and how long before the first pair or after the last it came.
+type Leftover = beyond_the_limit | west_only | east_only | flash
+data Outlier { leftover: Leftover, distance: Distance, is_after: Bool }
+type Outliers = List<Outlier> where it.size <= 24
+type FewPairs = Int where 2 <= it <= 4
+
+table Distance | time: Duration {
+  far          | 3h
+  just_over    | 1h + 1s
+  just_under   | 1h - 1s
+}
+
+test "the report says where no pair checks the clock, just when enough lone streaks lie there" (
+  outliers: Outliers,
+  min_pairs: FewPairs,
+  is_reset: Bool,
+) with scenarios {
+  var wests = List.filled_by(8, i => Flight { start: dusk + 1h * i })
+  var easts = List.filled_by(8, i => Flight {
+    start: dusk + 1h * i - if is_reset and i >= 4 { 42s } else { 0s },
+  })
+
+  var early = 0, late = 0
+  for Outlier { leftover, distance, is_after } in outliers {
+    flight = Flight {
+      start: if is_after { dusk + 7h + distance.time } else { dusk - distance.time },
+    }
+
+    match leftover {
+      :beyond_the_limit => {
+        wests.push(flight)
+        easts.push(Flight { start: flight.start + 20m })
+      }
+      :west_only => wests.push(flight)
+      :east_only => easts.push(Flight { start: flight.start - 20m })
+      :flash => wests.push(Flight { ..flight, end: place(-34.001, 141.5, 105.0) })
+    }
+
+    if leftover is :beyond_the_limit | :west_only and distance != :just_under {
+      if is_after { late += 1 } else { early += 1 }
+    }
+  }
+
+  advice = "If it may have jumped, raise --max-offset.\n"
+  var ending = "On the next best gap: 0.\n"
+  if early >= min_pairs {
+    ending.add("  No pair checks the clock before {dusk}. {advice}")
+  }
+
+  if late >= min_pairs {
+    ending.add("  No pair checks the clock after {dusk + 7h}. {advice}")
+  }
+
+  with_tool(() => {
+    write_night(wests, easts, 42s)
+    expect prints("--min-pairs {min_pairs}", "{ending}\nShared meteors: 8\n")
+  })
+}
+
 test "two gaps that take turns aren't a jump" with scenarios {
   expect_golden_report("gaps_that_alternate")
 }

@@ -18,6 +18,7 @@ None.
 10. Naming a pair never changes the clock's correction, or whether there is one.
 11. A pair that's listed only because it was named always says that it was paired by hand.
 12. Without `--pair`, pairing by hand has no effect on the report.
+13. A warning or a reason never changes a correction or a pair.
 
 ## Other rules that a user would notice
 - A meteor's time goes by the first clock. An unpaired streak's goes by its own, as in its file.
@@ -38,6 +39,9 @@ None.
 - A jump is `forward` if the second clock gained, and is measured midway between the pairs on either
   side. The lines on stretches that are too thin to correct follow the last part, in time order, and
   the advice on the stations' order comes once, after them.
+- "No pair checks the clock" goes by the independent pairs that the correction rests on, whose times
+  are shown, so a later piece or a named pair doesn't move it. Its `before` line comes first. Both
+  follow the lines on thin stretches, and precede the advice on the stations' order.
 - With no correction, the report suggests raising `--max-offset` and `--max-drift`. With one, it
   suggests raising `--max-drift` under each part whose pairs drift that fast, since the drift shown
   stops there.

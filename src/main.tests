@@ -474,10 +474,14 @@ test "the report names each option whose limit the clock is beyond, and none if 
   with_tool(() => {
     write_drifting_night(offset, hourly_drift, is_busy)
     report = run_command("west east").stdout
-    if offset.abs() > 10m { expect report.contains("raise --max-offset") }
+    if offset.abs() > 10m { expect report.contains("apart, raise --max-offset") }
     if hourly_drift.abs() > 2s { expect report.contains("raise --max-drift") }
     if offset.abs() <= 10m and hourly_drift.abs() <= 2s {
-      expect report.contains("Shared meteors: 10") and not report.contains("raise")
+      // If the earlier chance gap is the one that's pointed out, the later leaves four lone
+      // streaks.
+      unchecked = report.count("4 pairs from 2026-12-14T18:40")
+      expect report.contains("Shared meteors: 10") and report.count("raise") == unchecked
+      expect report.count("No pair checks the clock after") == unchecked
     }
   })
 }
@@ -574,6 +578,7 @@ test "a named pair that fails the geometry is refused, with the reason" with sce
 data Sighting { timing: Timing, is_named: Bool }
 type Sightings = List<Sighting> where it.size <= 10
 
+// Both warnings that the clock "may have jumped" go by the streaks that are left unpaired.
 fn correction_lines(report: Str) -> List<Text> {
   lines = report.cut_text("Shared meteors").0.lines()
   lines.filter(line => not line.contains("may have jumped")).map(line => "{line}")

@@ -14,9 +14,12 @@ import ./unpaired { Reason, Unpaired }
 pub fn text(first: Station, second: Station, found: Pairing, limits: Limits) -> Text {
   first_unpaired = unpaired.list(:first, first, found, limits.tolerance)
   second_unpaired = unpaired.list(:second, second, found, limits.tolerance)
+  lone_starts = first_unpaired
+    .filter(each => each.reason is :alone)
+    .map(each => first.streaks[each.streak].start())
   sections = [
     stations_section(first, second),
-    clock_section(first, second, found.clock, found.left_out, limits),
+    clock_section(first, second, found.clock, found.left_out, lone_starts, limits),
     meteors_section(first, second, found),
     unpaired_section(first, second, first_unpaired, found.clock),
     unpaired_section(second, first, second_unpaired, found.clock),
@@ -41,15 +44,17 @@ const reset_advice =
 const rough_drift_warning =
   "  The pairs span under 30 minutes, so the drift is rough. Meteors far from them may be missed.\n"
 
+// `lone_starts` are the times when the first station's "one camera only" streaks begin.
 fn clock_section(
   first: Station,
   second: Station,
   estimate: Estimate,
   left_out: [Fit],
+  lone_starts: [Moment],
   limits: Limits,
 ) -> Text {
   match estimate {
-    :corrected(parts) => correction_text(first, second, parts, left_out, limits)
+    :corrected(parts) => correction_text(first, second, parts, left_out, lone_starts, limits)
     :too_few(pairs) => "Clock: not corrected, so both are taken as they are\n"
       + "  Independent pairs that agree: {pairs}. A correction needs {limits.min_pairs}.\n"
       + limits_advice(limits)
@@ -66,6 +71,7 @@ fn correction_text(
   second: Station,
   parts: [Part],
   left_out: [Fit],
+  lone_starts: [Moment],
   limits: Limits,
 ) -> Text {
   count = if parts.size > 1 { ", in {parts.size} parts" } else { "" }
@@ -76,6 +82,7 @@ fn correction_text(
   }
 
   for group in left_out { section.add(left_out_line(group)) }
+  section.add(unchecked_lines(parts, lone_starts, limits))
   if parts.any(part => part.fit.largest_error() >= 60s) { section.add(order_advice(first, second)) }
   section
 }
@@ -119,6 +126,21 @@ fn jump_line(before: Fit, after: Fit) -> Text {
 fn left_out_line(group: Fit) -> Text {
   "  The clock may have jumped: {group.support.size} pairs from {time.format_ms(group.start())} "
     + "to {time.format_ms(group.end())} agree on another gap, and are left out.\n"
+}
+
+// A jump to or from beyond `max_offset` leaves no pairs to show it, but only lone streaks.
+fn unchecked_lines(parts: [Part], lone_starts: [Moment], limits: Limits) -> Text {
+  from = parts[0].fit.start()
+  to = parts[parts.size - 1].fit.end()
+  early = lone_starts.count(start => from - start > 1h)
+  late = lone_starts.count(start => start - to > 1h)
+  (if early >= limits.min_pairs { unchecked_line("before", from) } else { "" })
+    + (if late >= limits.min_pairs { unchecked_line("after", to) } else { "" })
+}
+
+fn unchecked_line(side: Str, pair_time: Moment) -> Text {
+  "  No pair checks the clock {side} {time.format_ms(pair_time)}. "
+    + "If it may have jumped, raise --max-offset.\n"
 }
 
 fn error_text(error: Duration) -> Text {

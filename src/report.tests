@@ -36,12 +36,13 @@ test "each reason has its own words, and names the right partner" {
   }
 }
 
-fn section_of(parts: List<Part>, left_out: [Fit] = []) -> Text {
+fn section_of(parts: List<Part>, left_out: [Fit] = [], lone_starts: [Moment] = []) -> Text {
   clock_section(
     Station { name: "West", place: sky.west, streaks: [] },
     Station { name: "East", place: east, streaks: [] },
     :corrected(parts),
     left_out,
+    lone_starts,
     sky.usual,
   )
 }
@@ -88,6 +89,24 @@ test "thin stretches come after the last part, and before the advice on the stat
   expect lines[5].starts_with("  The clock may have jumped: 4 pairs from 2026-12-14T12:00:00.000Z")
   expect lines[6].starts_with("  The clock may have jumped: 4 pairs from 2026-12-14T16:00:00.000Z")
   expect lines[7..] is [last] and last.ends_with("The paths depend on it.")
+}
+
+test "the unchecked ends come in order, between the thin stretches and the advice on the order" {
+  lone_starts = List.filled(3, sky.dusk + 9h) + List.filled(3, sky.dusk)
+  left_out = [sky.part(4h, 5h, 0.0, 0.0).fit]
+  expect section_of([sky.part(2h, 3h, 70.0, 70.0)], left_out, lone_starts).ends_with("""
+    and are left out.
+      No pair checks the clock before 2026-12-14T14:00:00.000Z. If it may have jumped, raise --max-offset.
+      No pair checks the clock after 2026-12-14T15:00:00.000Z. If it may have jumped, raise --max-offset.
+      If it's West's clock that's off, name East first. The paths depend on it.
+
+    """)
+}
+
+test "lone streaks that are just an hour from the pairs don't count" {
+  (start, is_counted) = each((1h - 1ms, true), (1h, false), (4h, false), (4h + 1ms, true))
+  section = section_of([sky.part(2h, 3h, 0.0, 0.0)], [], List.filled(3, sky.dusk + start))
+  expect section.contains("No pair checks") == is_counted
 }
 
 test "pairs that span just 30 minutes are enough for the drift" {

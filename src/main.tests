@@ -288,6 +288,10 @@ test "either line pairs streaks between two parts, and neither does in the other
   expect_golden_report("between_parts")
 }
 
+test "a part of four pairs against one is doubted, and one of five isn't" with scenarios {
+  expect_golden_report("barely_stands_out")
+}
+
 test "three pairs after a jump are pointed out, and corrected if three are enough" with scenarios {
   expect_golden_report("thin_stretch")
   expect_golden_report("thin_stretch", "--min-pairs 3", "min_pairs_3.txt")

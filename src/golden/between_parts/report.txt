@@ -12,6 +12,7 @@ Clock: Beta is corrected to match Alpha, in 2 parts
   2.50 s ahead at 2026-12-14T18:40:00.000Z
   Drift: +0.60 s an hour
   Independent pairs that agree: 4. On the next best gap: 1.
+  This part barely stands out, so it and its meteors may be chance.
 
 Shared meteors: 10
   A1 + B1 at 2026-12-14T11:00:00.000Z

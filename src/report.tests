@@ -82,6 +82,25 @@ test "each part has its own lines, and a jump is measured midway between two" {
     """
 }
 
+test "any part that barely stands out is doubted under its counts, unless it's the only one" {
+  // For each count of the next best gap's pairs, the most that are still doubted.
+  (rival, most_doubted) = each((0, 0), (1, 4), (2, 8), (3, 9), (4, 9), (5, 0))
+  count = each(1..=3)
+  at = each(0..count)
+  for pairs in max(2, 2 * rival + 1)..=21 {
+    var parts = List.filled_by(count, i => sky.part(2h * i, 2h * i + 1h, F64(9 * i), F64(9 * i)))
+    parts[at].fit.support = List.filled(pairs, parts[at].fit.support[0])
+    parts[at].rival = rival
+    section = section_of(parts)
+    doubts = if count > 1 and pairs <= most_doubted { 1 } else { 0 }
+    expect section.count("barely") == doubts
+    expect section.count(
+      "agree: {pairs}. On the next best gap: {rival}.\n"
+        + "  This part barely stands out, so it and its meteors may be chance.\n"
+    ) == doubts
+  }
+}
+
 test "thin stretches come after the last part, and before the advice on the stations' order" {
   left_out = [sky.part(0h, 1h, 0.0, 0.0).fit, sky.part(4h, 5h, 0.0, 0.0).fit]
   lines = section_of([sky.part(2h, 3h, 70.0, 70.0)], left_out).lines().map(line => "{line}")

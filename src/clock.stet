@@ -179,6 +179,11 @@ pub fn Fit.rival_among(self, votes: [Vote], limits: Limits) -> Int {
 
 pub fn Part.stands_out(self) -> Bool { @fit.support.size > 2 * @rival }
 
+// A busy night has so many stretches that chance pairs sometimes do this well in one of them.
+pub fn Part.barely_stands_out(self) -> Bool {
+  @fit.support.size < 10 and @fit.support.size <= 4 * @rival
+}
+
 pub fn best_fit(placing: Placing, votes: [Vote], limits: Limits) -> Fit {
   claim are_independent(result.support)
   claim every vote in result.support {

@@ -44,6 +44,8 @@ const reset_advice =
 const rough_drift_warning =
   "  The pairs span under 30 minutes, so the drift is rough. Meteors far from them may be missed.\n"
 
+const chance_part_warning = "  This part barely stands out, so it and its meteors may be chance.\n"
+
 // `lone_starts` are the times when the first station's "one camera only" streaks begin.
 fn clock_section(
   first: Station,
@@ -79,6 +81,7 @@ fn correction_text(
   for i, part in parts {
     if i > 0 { section.add(jump_line(parts[i - 1].fit, part.fit)) }
     section.add(part_lines(part, limits))
+    if parts.size > 1 and part.barely_stands_out() { section.add(chance_part_warning) }
   }
 
   for group in left_out { section.add(left_out_line(group)) }

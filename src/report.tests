@@ -72,6 +72,7 @@ test "each part has its own lines, and a jump is measured midway between two" {
       The pairs span under 30 minutes, so the drift is rough. Meteors far from them may be missed.
       If the drift may be over 2 s an hour, raise --max-drift.
       Independent pairs that agree: 4. On the next best gap: 1.
+      This part barely stands out, so it and its meteors may be chance.
       Jump: 78.00 s back, between 2026-12-14T15:15:00.000Z and 2026-12-14T15:45:00.000Z
       0.00 s ahead at 2026-12-14T15:45:00.000Z
       0.00 s ahead at 2026-12-14T17:00:00.000Z

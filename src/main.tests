@@ -372,6 +372,10 @@ test "five loose pairs against three don't correct the clock" with scenarios {
   expect_golden_report("five_against_three")
 }
 
+test "six pairs against four loose ones don't correct the clock" with scenarios {
+  expect_golden_report("six_against_four")
+}
+
 test "a drift that's just beyond the limit isn't passed off as measured" with scenarios {
   with_tool(() => {
     write_meteors(List.filled_by(7, i => 42s + 2200ms * i))

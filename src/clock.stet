@@ -177,6 +177,15 @@ pub fn Fit.rival_among(self, votes: [Vote], limits: Limits) -> Int {
   best_fit(@placing, others, limits).support.size
 }
 
+// The count is never less than a steady correction would have from the other votes alone.
+pub proof fn rival_is_counted_in_full(fit: Fit, votes: List<Vote>, limits: Limits) {
+  spec others = votes.filter(vote => not vote.agrees_with(fit.line, limits.tolerance))
+  claim if fit.rival_among(votes, limits) returns rival
+      and estimate(others, limits) returns :corrected([other]) {
+    rival >= other.fit.support.size
+  }
+}
+
 pub fn Part.stands_out(self) -> Bool { @fit.support.size > 2 * @rival }
 
 // A busy night has so many stretches that chance pairs sometimes do this well in one of them.

@@ -230,3 +230,39 @@ test "a steady clock keeps the correction that one line gives it" (size: PartSiz
   votes = busy_night([3 * size], 0s, 330ms, seed)
   expect follow(votes, usual) == clock.estimate(votes, usual)
 }
+
+// Up to three tightly timed parts, of two hours each. Among each one's pairs, a few on another gap
+// are out by nearly the tolerance, either way.
+fn contested_night(edit rng: random.Rng) -> List<Vote> {
+  var points = List<(Duration, Duration)>()
+  for i in 0..=rng.below(3) {
+    points.extend(run(4 + rng.below(9), 2h * i, 42s * i))
+    for _ in 0..rng.below(7) {
+      miss = 1ms * rng.between(350, 490) * [1, -1][rng.below(2)]
+      points.push((2h * i + 1s * rng.below(7200), 200s + 20s * i + miss))
+    }
+  }
+
+  votes_of(points)
+}
+
+test "no part is corrected for if the other pairs in its reach would earn half as many" (
+  seed: u16,
+) {
+  var rng = random.new(seed)
+  for _ in 0..5 {
+    votes = contested_night(edit rng)
+    :corrected(parts) = follow(votes, usual) else continue
+    for i, part in parts {
+      from = if i > 0 { parts[i - 1].fit.end() } else { dusk - 24h }
+      to = parts.get(i + 1)?.fit.start() else (dusk + 24h)
+      others = votes.filter(vote => {
+        from < vote.time < to and (vote.gap - part.fit.line.at(vote.time)).abs() > 500ms
+      })
+
+      :corrected([other]) = clock.estimate(others, usual) else continue
+      expect part.rival >= other.fit.support.size
+      expect part.fit.support.size > 2 * other.fit.support.size
+    }
+  }
+}

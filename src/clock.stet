@@ -31,7 +31,7 @@ const no_error = ErrorLine { time: Moment.epoch(), offset_seconds: 0.0, drift: 0
 pub type Placing = closest | middle
 
 // A line, and independent votes that agree with it, in order of time.
-pub data Fit { line: ErrorLine, placing: Placing, support: List<Vote> }
+pub data Fit { line: ErrorLine, support: List<Vote> }
 
 // The correction from one jump of the clock to the next. `rival` is the most independent pairs in
 // its reach that agree on some other line.
@@ -174,7 +174,7 @@ inline fn estimate_by(placing: Placing, votes: [Vote], limits: Limits) -> Estima
 // shows how many. It also catches a jump among the votes.
 pub fn Fit.rival_among(self, votes: [Vote], limits: Limits) -> Int {
   others = votes.filter(vote => not vote.agrees_with(@line, limits.tolerance))
-  best_fit(@placing, others, limits).support.size
+  largest_group(others, limits).support.size
 }
 
 // The count is never less than a steady correction would have from the other votes alone.
@@ -193,13 +193,25 @@ pub fn Part.barely_stands_out(self) -> Bool {
   @fit.support.size < 10 and @fit.support.size <= 4 * @rival
 }
 
+// For when only the count matters, so that whichever placing keeps more pairs will do.
+pub fn largest_group(votes: [Vote], limits: Limits) -> Fit {
+  band = fullest_band(votes, limits)
+  closest = fit_through(band, :closest, votes, limits)
+  middle = fit_through(band, :middle, votes, limits)
+  if middle.support.size > closest.support.size { middle } else { closest }
+}
+
 pub fn best_fit(placing: Placing, votes: [Vote], limits: Limits) -> Fit {
+  fit_through(fullest_band(votes, limits), placing, votes, limits)
+}
+
+fn fit_through(band: ErrorLine, placing: Placing, votes: [Vote], limits: Limits) -> Fit {
   claim are_independent(result.support)
   claim every vote in result.support {
     votes.has(vote) and vote.agrees_with(result.line, limits.tolerance)
   }
 
-  var line = fullest_band(votes, limits)
+  var line = band
   if placing == :closest {
     // The band is only roughly placed, so the line is fitted again to the votes that it then takes
     // in.
@@ -208,7 +220,7 @@ pub fn best_fit(placing: Placing, votes: [Vote], limits: Limits) -> Fit {
     }
   }
 
-  Fit { line, placing, support: support_for(line, votes, limits.tolerance) }
+  Fit { line, support: support_for(line, votes, limits.tolerance) }
 }
 
 fn support_for(line: ErrorLine, votes: [Vote], tolerance: Duration) -> List<Vote> {

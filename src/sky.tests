@@ -34,7 +34,7 @@ pub fn part(start: Duration, end: Duration, from: F64, to: F64) -> Part {
     Vote { first: i, second: i, time, gap: line.at(time) }
   })
 
-  Part { fit: Fit { line, placing: :closest, support }, rival: 0 }
+  Part { fit: Fit { line, support }, rival: 0 }
 }
 
 // By default, a meteor that flies south between the cameras.

@@ -13,7 +13,8 @@ pub fn groups(estimate: Estimate, spare: [Vote], limits: Limits) -> List<Fit> {
   :corrected(parts) = estimate else return []
   var found = List<Fit>()
   for next in 0..=parts.size {
-    group = largest_group(spare.filter(vote => is_just_before(next, parts, vote.time)), limits)
+    stretch = spare.filter(vote => is_just_before(next, parts, vote.time))
+    group = clock.largest_group(stretch, limits)
     if group.support.size >= 2 { found.push(group) }
   }
 
@@ -25,11 +26,4 @@ pub fn groups(estimate: Estimate, spare: [Vote], limits: Limits) -> List<Fit> {
 fn is_just_before(next: Int, parts: [Part], time: Moment) -> Bool {
   (next == 0 or parts[next - 1].fit.end() < time)
     and (next == parts.size or time < parts[next].fit.start())
-}
-
-// Only the count is reported, so whichever placing keeps more pairs will do.
-fn largest_group(votes: [Vote], limits: Limits) -> Fit {
-  closest = clock.best_fit(:closest, votes, limits)
-  middle = clock.best_fit(:middle, votes, limits)
-  if middle.support.size > closest.support.size { middle } else { closest }
 }

@@ -494,6 +494,10 @@ test "the report names each option whose limit the clock is beyond, and none if 
   })
 }
 
+test "a fireball of 10.5 s is given its partner, and isn't called an aircraft" with scenarios {
+  expect_golden_report("long_fireball")
+}
+
 test "a named pair is listed with its own gap, whatever the clock says" with scenarios {
   (night, options) = each(
     ("one_fireball", "--pair A2+B1"),

@@ -275,3 +275,36 @@ test "of two things that the other camera saw, the likelier reason is given" {
     :coincidence => reason == :rejected(partner, :different_speeds)
   }
 }
+
+// One lasts over 10 s, and the other is so far off that it creeps for over 3 s.
+const like_aircraft = [
+  Flight { end: place(-34.9, 141.45, 80.0), speed_km_s: 10.0 },
+  Flight { begin: place(-31.2, 141.5, 105.0), end: place(-31.2, 141.5, 70.0), speed_km_s: 10.0 },
+]
+
+test "a meteor that only the clock keeps from its partner is never called an aircraft" (
+  tenths: i8,
+) {
+  error = 600ms * (if tenths < 0 { -1 } else { 1 }) + 100ms * Int(tenths)
+  for flight in like_aircraft {
+    expect reason_alone(flight.seen(west)) == :aircraft
+    (firsts, seconds) = reasons([flight.seen(west)], [flight.seen(east, error)])
+    expect firsts is [:mistimed(0, _) | :clock_unknown(0, _)] and seconds == firsts
+  }
+}
+
+test "nor is one in a thin stretch" {
+  slow = each(like_aircraft)
+  flights =
+    List.filled_by(7, i => Flight { ..if i < 5 { Flight {} } else { slow }, start: dusk + 1h * i })
+  seconds = List.filled_by(7, i => flights[i].seen(east, if i < 5 { 42s } else { 99s }))
+  expect reasons(flights.map(flight => flight.seen(west)), seconds).0
+    is [:clock_unknown(5, _), :clock_unknown(6, _)]
+}
+
+test "an aircraft still comes before a coincidence, or a shallow view that comes before the clock" {
+  flight = each(like_aircraft)
+  expect reasons([flight.seen(west)], [Flight { ..flight, speed_km_s: 60.0 }.seen(east)]).0
+    == [:aircraft]
+  expect reasons([flight.seen(west)], [flight.seen(west), flight.seen(east, 42s)]).0 == [:aircraft]
+}

@@ -59,7 +59,8 @@ None.
   1. duplicate: it passed every test, but its partner fits another streak better
   2. below the horizon: all of it is, by more than 3°, going by the corrected clock. If its time
      could fall in either of two parts, that has to hold by both
-  3. aircraft or satellite: it lasts 10 s, or lasts 3 s at under 2° a second
+  3. aircraft or satellite: it lasts 10 s, or lasts 3 s at under 2° a second, unless its reason would
+     otherwise be 5 or 7
   4. too short, or insect: it's crooked, or faster than 77° a second
   5. mistimed: it overlaps a partner that fits the geometry, but is out by more than the tolerance
   6. too shallow: the planes cross at too small an angle

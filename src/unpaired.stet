@@ -114,11 +114,16 @@ fn is_paired(side: Side, streak: Int, found: Pairing) -> Bool {
   found.meteors.any(meteor => side.own_first(meteor.first, meteor.second).0 == streak)
 }
 
-// A streak that passed every test is a meteor however it looks. Otherwise its own looks say more
-// than whatever the other camera happened to see.
+// A streak that passed every test is a meteor however it looks, and one that passed all but the
+// timing is too high and fast for an aircraft. Otherwise its own looks say more than whatever the
+// other camera happened to see.
 fn likeliest(looks: Reason?, clue: Clue?) -> Reason {
-  if clue?.reason is some(:partner_taken(partner)) { return :partner_taken(partner) }
-  looks else clue?.reason else :alone
+  seen = clue?.reason else :alone
+  match seen {
+    :partner_taken(_) => seen
+    :mistimed(..) | :clock_unknown(..) if looks is some(:aircraft) => seen
+    else => looks else seen
+  }
 }
 
 // Returns none for a streak that looks like a meteor. `ups` has the zenith by each error that the

@@ -242,12 +242,12 @@ test "of several gaps that would fit, the smallest is given" {
   expect reasons([Flight {}.seen(west)], seconds).0 is [:clock_unknown(1, _)]
 }
 
-test "a streak that passed every test is a duplicate however it looks, but a mistimed one isn't" {
+test "a streak that passed every test is a duplicate however long it lasts, but a mistimed one isn't" {
   slow = Flight { end: place(-34.9, 141.45, 80.0), speed_km_s: 10.0 }
   expect reasons(
     [slow.seen(west)],
     [slow.seen(east), slow.seen(east, 100ms), slow.seen(east, 1s)],
-  ).1 == [:partner_taken(0), :aircraft]
+  ).1 is [:partner_taken(0), :mistimed(0, _)]
 }
 
 // What the other camera may have recorded beside a meteor, in the order of NOTES.md.
@@ -293,7 +293,7 @@ test "a meteor that only the clock keeps from its partner is never called an air
   }
 }
 
-test "nor is one in a thin stretch" {
+test "a meteor in a thin stretch is never called an aircraft" {
   slow = each(like_aircraft)
   flights =
     List.filled_by(7, i => Flight { ..if i < 5 { Flight {} } else { slow }, start: dusk + 1h * i })

@@ -198,6 +198,10 @@ test "a meteor that both cameras recorded in pieces counts once" with scenarios 
   expect_golden_report(each("two_pieces", "three_pieces"))
 }
 
+test "one meteor in four long pieces doesn't correct the clock" with scenarios {
+  expect_golden_report("four_long_pieces")
+}
+
 type PieceCount = Int where 0 <= it <= 4
 type PieceCounts = List<PieceCount> where it.size <= 9
 

@@ -1,3 +1,4 @@
+import ./pieces
 import ./sky { Flight, cameras, dusk, east, place, usual, west }
 
 fn pairing_of(firsts: [Streak], seconds: [Streak]) -> Pairing {
@@ -70,6 +71,55 @@ test "one meteor that's recorded many times doesn't correct the clock" {
   )
 
   expect found.clock == :too_few(1) and found.meteors.is_empty()
+}
+
+// How the eastern camera recorded a piece. Only a plain one votes for the night's gap, but all that
+// aren't mistimed are listed, and so join the pieces on either side.
+table Piece        | error: Duration | speed_km_s: F64 {
+  plain            | 42s             | 10.0
+  too_fast_to_vote | 42s             | 11.7
+  beyond_the_limit | 42300ms         | 10.0
+  mistimed         | 40s             | 10.0
+}
+
+test "a part has one pair for each listed meteor that votes, whatever pieces it's in" (
+  kinds: [Piece?; 8],
+  is_recorded_twice: Bool,
+) {
+  var firsts = hourly(9).map(flight => flight.seen(west))
+  var seconds = hourly(9).map(flight => flight.seen(east, 42s))
+
+  // It lasts 41 s, so each piece begins over 5 s after the last, and 1 s after that one ends.
+  grazer = Flight {
+    start: dusk + 9h,
+    begin: place(-32.4, 141.5, 130.0),
+    end: place(-36.0, 141.5, 70.0),
+    speed_km_s: 10.0,
+  }
+
+  for i, kind in kinds {
+    piece = kind else continue
+    (from, to) = (F64(i) / 8.0, F64(i) / 8.0 + 0.1)
+    first = grazer.seen(west, from: from, to: to)
+    view = Flight { ..grazer, speed_km_s: piece.speed_km_s }
+    late = first.middle() - view.seen(east, from: from, to: to).middle()
+    second = Flight { ..view, start: view.start + late }.seen(east, piece.error, from: from, to: to)
+    firsts.push(first)
+    seconds.grow_by(if is_recorded_twice { 2 } else { 1 }, second)
+  }
+
+  limits = Limits { ..usual, max_offset: 42100ms, max_drift: 0.0, min_pairs: 9 }
+  found = pair(cameras, firsts, seconds, limits)
+  :corrected([part]) = found.clock else panic("nine meteors correct the clock")
+  first_pieces = pieces.first_pieces(found.meteors.map(meteor => meteor.path))
+  var voters = List<Size>(), counted = List<Size>()
+  for i, meteor in found.meteors {
+    whole = first_pieces[i] else i
+    if found.votes.any(vote => vote.first == meteor.first) { voters.push_unique(whole) }
+    if part.fit.support.any(vote => vote.first == meteor.first) { counted.push(whole) }
+  }
+
+  expect counted == voters
 }
 
 test "a gap that recurs without geometry to back it corrects nothing and pairs nothing" {

@@ -19,6 +19,9 @@ None.
 11. A pair that's listed only because it was named always says that it was paired by hand.
 12. Without `--pair`, pairing by hand has no effect on the report.
 13. A warning or a reason never changes a correction or a pair.
+14. No part is corrected for if the other pairs in its reach would, by themselves, earn a steady
+    correction with at least half as many.
+15. Pieces of one meteor never count as more than one of a part's independent pairs.
 
 ## Other rules that a user would notice
 - A meteor's time goes by the first clock. An unpaired streak's goes by its own, as in its file.
@@ -30,6 +33,10 @@ None.
   another. Otherwise it's a duplicate, with the usual words, even if it was the closer fit.
 - A piece may begin before the pair above it ends, or even begins. Its own speed and direction don't
   matter. If it fits pairs of two meteors, it goes to the meteor whose first pair is listed first.
+- Toward the clock, two pieces are one meteor if one line could take in both of their gaps. Any pair
+  that passes the geometry can join pieces that way, even if it doesn't vote or isn't listed, and one
+  that fits two meteors joins them. This goes for the next best gap and thin stretches too.
+- A named pair at another gap joins pieces in the list, but not toward the clock, because of rule 10.
 - The report says to split the night only if there's no correction because neither gap stands out.
 - The rules for parts alone decide whether the clock jumped, however loose the timing is.
 - A part's reach leaves out the two pairs that bound it. Every other pair in it may count toward the

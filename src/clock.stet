@@ -17,9 +17,15 @@ pub data Limits {
 // The fastest drift, in seconds a second.
 fn Limits.steepest(self) -> F64 { @max_drift / 3600.0 }
 
+// Whether one line could take in two pairs that come `apart`, and whose gaps differ by `change`.
+pub fn Limits.could_agree(self, change: Duration, apart: Duration) -> Bool {
+  (change.abs() - @tolerance * 2).float_seconds() <= @steepest() * apart.abs().float_seconds()
+}
+
 // Two streaks, by their positions in their stations, that would be one meteor if the second clock
-// was `gap` ahead when the first read `time`.
-pub data Vote { first: Int, second: Int, time: Moment, gap: Duration }
+// was `gap` ahead when the first read `time`. Pieces of one meteor have the same number in
+// `meteor`.
+pub data Vote { first: Int, second: Int, meteor: Int, time: Moment, gap: Duration }
 
 // How far ahead the second clock is. `drift` is in seconds a second.
 pub data ErrorLine { time: Moment, offset_seconds: F64, drift: F64 }
@@ -127,15 +133,19 @@ pub fn Vote.agrees_with(self, line: ErrorLine, tolerance: Duration) -> Bool {
 }
 
 pub fn Vote.is_independent_after(self, earlier: Vote) -> Bool {
-  @first != earlier.first and @second != earlier.second and @time - earlier.time >= min_spacing
+  @first != earlier.first
+    and @second != earlier.second
+    and @meteor != earlier.meteor
+    and @time - earlier.time >= min_spacing
 }
 
-// No two of the votes share a streak, or come within 10 seconds of each other.
+// No two of the votes share a streak or a meteor, or come within 10 seconds of each other.
 pub spec fn are_independent(votes: [Vote]) -> Bool {
   every j in 0..votes.size {
     every i in 0..j {
       votes[i].first != votes[j].first
         and votes[i].second != votes[j].second
+        and votes[i].meteor != votes[j].meteor
         and votes[j].time - votes[i].time >= 10s
     }
   }
@@ -235,20 +245,22 @@ fn independent(votes: [Vote]) -> List<Vote> {
   claim are_independent(result)
   claim every vote in result { votes.has(vote) }
 
-  var kept = List<Vote>(), firsts = Set<Int>(), seconds = Set<Int>()
+  var kept = List<Vote>(), firsts = Set<Int>(), seconds = Set<Int>(), meteors = Set<Int>()
   for vote in votes.sorted_by(each => each.time) {
     invariant every each in kept {
       votes.has(each)
         and firsts.has(each.first)
         and seconds.has(each.second)
+        and meteors.has(each.meteor)
         and each.time <= kept[kept.size - 1].time
     }
 
     if kept.last() is some(last) and vote.time - last.time < min_spacing { continue }
-    if firsts.has(vote.first) or seconds.has(vote.second) { continue }
+    if firsts.has(vote.first) or seconds.has(vote.second) or meteors.has(vote.meteor) { continue }
     kept.push(vote)
     firsts.add(vote.first)
     seconds.add(vote.second)
+    meteors.add(vote.meteor)
   }
 
   kept

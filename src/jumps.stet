@@ -13,12 +13,14 @@ pub spec fn qualifies(parts: [Part], votes: [Vote], limits: Limits) -> Bool {
     and every i in 1..parts.size { is_jump(parts[i - 1].fit, parts[i].fit, limits) }
 }
 
-// All of one fit's pairs come at least 10 seconds before all of the other's, and share no streak.
+// All of one fit's pairs come at least 10 seconds before all of the other's, and share no streak
+// or meteor with them.
 pub spec fn are_apart(before: Fit, after: Fit) -> Bool {
   every later in after.support {
     every earlier in before.support {
       later.first != earlier.first
         and later.second != earlier.second
+        and later.meteor != earlier.meteor
         and later.time - earlier.time >= 10s
     }
   }

@@ -50,9 +50,10 @@ test "pairs on either side of a jump have to be 10 s apart" {
   expect counts(run(4, 0h, 42s) + run(3, 30m + 5s, 0s)) == [(3, 0), (3, 1)]
 }
 
-test "a streak counts for only one part, however many lie between" {
+test "a streak or a meteor counts for only one part, however many lie between" {
   var votes = votes_of(run(3, 0h, 42s) + run(3, 1h, 0s) + run(4, 2h, 99s))
-  if each(true, false) { votes[7].first = 1 } else { votes[7].second = 1 }
+  vote = votes[7]
+  votes[7] = each(Vote { ..vote, first: 1 }, Vote { ..vote, second: 1 }, Vote { ..vote, meteor: 1 })
   expect counts_of(votes) == [(3, 0), (3, 0), (3, 0)]
   expect counts_of(votes[..9]).size < 3
 }

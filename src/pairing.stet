@@ -1,6 +1,7 @@
 // Finds the meteors that two stations shared. Streaks are named by their positions in their lists.
 import ./clock { Estimate, Fit, Limits, Vote }
 import ./jumps
+import ./pieces
 import ./streak { Streak }
 import ./thin
 import ./trajectory { Cameras, Trajectory, Verdict, solve, solve_at_any_gap }
@@ -97,7 +98,7 @@ pub fn pair(
   // The named pairs have no say in the correction.
   claim identical(
     result.clock,
-    jumps.follow(gather_votes(cameras, firsts, seconds, limits.max_offset), limits),
+    jumps.follow(gather_votes(cameras, firsts, seconds, limits), limits),
   )
 
   claim every meteor in result.meteors { has_own_path(meteor, cameras, firsts, seconds) }
@@ -162,7 +163,7 @@ pub fn pair(
     gather_candidates(cameras, firsts, seconds, result.clock, limits.tolerance),
   )
 
-  votes = gather_votes(cameras, firsts, seconds, limits.max_offset)
+  votes = gather_votes(cameras, firsts, seconds, limits)
   estimate = jumps.follow(votes, limits)
   candidates = gather_candidates(cameras, firsts, seconds, estimate, limits.tolerance)
   meteors = one_to_one(named + ranked(candidates, estimate, limits.tolerance))
@@ -205,27 +206,49 @@ fn gather_votes(
   cameras: Cameras,
   firsts: [Streak],
   seconds: [Streak],
-  max_offset: Duration,
+  limits: Limits,
 ) -> List<Vote> {
   claim every vote in result {
     0 <= vote.first < firsts.size
       and 0 <= vote.second < seconds.size
       and solve(cameras, firsts[vote.first], seconds[vote.second]) is :meteor(path)
-      and is_vote_of(vote, path, max_offset)
+      and is_vote_of(vote, path, limits.max_offset)
   }
 
+  // A pair that can't vote may still be listed, and so join two pieces that can.
+  pairs = possible_pairs(cameras, firsts, seconds, limits.max_offset + limits.tolerance * 2)
+  numbers = pieces.meteor_numbers(pairs.map(each => each.path), limits)
   var votes = List<Vote>()
-  for i, first in firsts {
-    for j, second in seconds {
-      if not are_together(first, second, 0s, max_offset) { continue }
-      :meteor(path) = solve(cameras, first, second) else continue
-      if path.gap.abs() <= max_offset and path.speed_mismatch <= max_vote_speed_mismatch {
-        votes.push(Vote { first: i, second: j, time: path.start, gap: path.gap })
-      }
+  for i, Meteor { first, second, path, .. } in pairs {
+    if path.gap.abs() <= limits.max_offset and path.speed_mismatch <= max_vote_speed_mismatch {
+      votes.push(Vote { first, second, meteor: numbers[i], time: path.start, gap: path.gap })
     }
   }
 
   votes
+}
+
+// The pairs that pass the geometry, and come within `slack` of each other by their own clocks.
+fn possible_pairs(
+  cameras: Cameras,
+  firsts: [Streak],
+  seconds: [Streak],
+  slack: Duration,
+) -> List<Meteor> {
+  claim every each in result {
+    not each.is_by_hand and has_own_path(each, cameras, firsts, seconds)
+  }
+
+  var pairs = List<Meteor>()
+  for i, first in firsts {
+    for j, second in seconds {
+      if not are_together(first, second, 0s, slack) { continue }
+      :meteor(path) = solve(cameras, first, second) else continue
+      pairs.push(Meteor { first: i, second: j, path })
+    }
+  }
+
+  pairs
 }
 
 fn gather_candidates(

@@ -52,7 +52,7 @@ test "a gap votes only if it's within the largest offset, even if the streaks ov
 test "a vote has its own streaks, its time by the first clock, and its gap" {
   flights = hourly(3)
   votes = pairing_of(flights.map(flight => flight.seen(west)), [flights[2].seen(east, 42s)]).votes
-  expect votes is [Vote { first: 2, second: 0, time, gap }]
+  expect votes is [Vote { first: 2, second: 0, meteor: _, time, gap }]
     and (time - flights[2].start).abs() < 1ms
     and (gap - 42s).abs() < 1ms
 }

@@ -1,5 +1,7 @@
-// Finds the pairs that are pieces of one meteor, so that it's counted once. Nothing here affects
-// the pairing.
+// Finds the pairs that are pieces of one meteor, so that it's counted once, both in the report and
+// toward the clock's correction.
+import graph
+import ./clock { Limits }
 import ./trajectory { Trajectory }
 
 const max_pause = 2s
@@ -62,6 +64,71 @@ fn first_piece_for(i: Size, paths: [Trajectory], firsts: [Size?]) -> Size? {
   }
 
   earliest
+}
+
+// Numbers the pairs that may be listed, in the order that they would be. Which of them are depends
+// on the clock, so a piece is joined to every path above that it follows on from at its own gap.
+pub fn meteor_numbers(paths: [Trajectory], limits: Limits) -> List<Size> {
+  claim result.size == paths.size
+  claim every i in 0..paths.size {
+    every j in 0..i {
+      if follows_at_same_gap(paths[i], paths[j], limits) { result[i] == result[j] }
+    }
+  }
+
+  // For each path, the latest that it or any above it ends. That keeps the search short.
+  var meteors = graph.UnionFind(), latest_ends = List<Moment>()
+  for i, path in paths {
+    invariant latest_ends.size == i and every j in 0..i {
+      every k in 0..=j { paths[k].start + paths[k].duration <= latest_ends[j] }
+    }
+
+    invariant every j in 0..i {
+      every k in 0..j {
+        if follows_at_same_gap(paths[j], paths[k], limits) { are_joined(meteors, j, k) }
+      }
+    }
+
+    last_over = latest_ends.find_last_where(end => path.start - end > max_pause) else -1
+    prove every k in 0..=last_over { not follows_at_same_gap(paths[i], paths[k], limits) }
+    join_to_earlier(edit meteors, i, last_over + 1, paths, limits)
+    end = path.start + path.duration
+    latest_ends.push(max(latest_ends.last() else end, end))
+  }
+
+  meteors.labels(paths.size)
+}
+
+spec fn are_joined(meteors: graph.UnionFind, i: Int, j: Int) -> Bool {
+  meteors.smallest_in_set(i) == meteors.smallest_in_set(j)
+}
+
+// Joins the path at `i` to each that it follows on from, among those from `from` up to it.
+fn join_to_earlier(
+  edit meteors: graph.UnionFind,
+  i: Size,
+  from: Size,
+  paths: [Trajectory],
+  limits: Limits,
+) {
+  require i < paths.size
+  claim every j in from..i {
+    if follows_at_same_gap(paths[i], paths[j], limits) { are_joined(meteors, i, j) }
+  }
+
+  claim every j in 0..i {
+    every k in 0..j {
+      if are_joined(old meteors, j, k) { are_joined(meteors, j, k) }
+    }
+  }
+
+  for j in from..i {
+    if follows_at_same_gap(paths[i], paths[j], limits) { _ = meteors.union(i, j) }
+  }
+}
+
+fn follows_at_same_gap(path: Trajectory, above: Trajectory, limits: Limits) -> Bool {
+  limits.could_agree(path.gap - above.gap, path.start - above.start) and follows_on(path, above)
 }
 
 // There's no least pause, since pieces overlap if the cameras lost the meteor at different moments.

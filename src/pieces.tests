@@ -11,20 +11,23 @@ fn position_after(time: Duration) -> Vector {
   Flight {}.begin.position() + heading.scale(speed_km_s * time.float_seconds())
 }
 
-fn path_of(flight: Flight) -> Trajectory {
-  :meteor(path) = trajectory.solve(cameras, flight.seen(west), flight.seen(east))
+fn path_of(flight: Flight, gap: Duration = 0s) -> Trajectory {
+  :meteor(path) = trajectory.solve(cameras, flight.seen(west), flight.seen(east, gap))
     else panic("both cameras see it well")
   path
 }
 
 // One second of that flight, from `time` after dusk, moved by `shift`.
-fn piece(time: Duration, shift: Vector = vec3(0.0, 0.0, 0.0)) -> Trajectory {
-  path_of(Flight {
-    start: dusk + time,
-    begin: earth.place_of(position_after(time) + shift),
-    end: earth.place_of(position_after(time + 1s) + shift),
-    speed_km_s,
-  })
+fn piece(time: Duration, shift: Vector = vec3(0.0, 0.0, 0.0), gap: Duration = 0s) -> Trajectory {
+  path_of(
+    Flight {
+      start: dusk + time,
+      begin: earth.place_of(position_after(time) + shift),
+      end: earth.place_of(position_after(time + 1s) + shift),
+      speed_km_s,
+    },
+    gap,
+  )
 }
 
 test "a piece begins no more than 2 s after the one above ends" {
@@ -66,4 +69,17 @@ test "of two meteors that would do, a piece names the one that's listed first" {
   // The last is too late for the first meteor's first pair, and only fits its second.
   expect first_pieces([piece(0s), piece(1500ms, beside), piece(2s), piece(4s, between)])
     == [none, none, 0, 0]
+}
+
+test "before the clock is known, only pieces that could agree on a gap are one meteor" {
+  way = each(1, -1)
+  expect meteor_numbers([piece(0s), piece(2s, gap: 990ms * way), piece(4s)], sky.usual) == [0, 0, 0]
+  expect meteor_numbers([piece(0s), piece(2s, gap: 1010ms * way), piece(4s)], sky.usual)
+    == [0, 1, 2]
+}
+
+test "a piece is numbered with its meteor, though one that ended sooner is listed between them" {
+  other = piece(-500ms, sideways.scale(9.0))
+  expect meteor_numbers([piece(0s), other, piece(2990ms)], sky.usual) == [0, 1, 0]
+  expect meteor_numbers([piece(0s), other, piece(3010ms)], sky.usual) == [0, 1, 2]
 }

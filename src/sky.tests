@@ -20,7 +20,7 @@ pub const usual = Limits { max_offset: 10m, max_drift: 2.0, tolerance: 500ms, mi
 // Votes that share no streak, from times after dusk and gaps.
 pub fn votes_of(points: [(Duration, Duration)]) -> List<Vote> {
   List.filled_by(points.size, i => {
-    Vote { first: i, second: i, time: dusk + points[i].0, gap: points[i].1 }
+    Vote { first: i, second: i, meteor: i, time: dusk + points[i].0, gap: points[i].1 }
   })
 }
 
@@ -31,7 +31,7 @@ pub fn part(start: Duration, end: Duration, from: F64, to: F64) -> Part {
   line = ErrorLine { time: dusk + start, offset_seconds: from, drift }
   support = List.filled_by(4, i => {
     time = line.time + (end - start) * i / 3
-    Vote { first: i, second: i, time, gap: line.at(time) }
+    Vote { first: i, second: i, meteor: i, time, gap: line.at(time) }
   })
 
   Part { fit: Fit { line, support }, rival: 0 }

@@ -693,6 +693,10 @@ test "an option that's out of range is refused" with scenarios {
   })
 }
 
+test "a file that was saved from a spreadsheet is read" with scenarios {
+  expect_golden_report("from_a_spreadsheet")
+}
+
 test "a bad file exits with 1, and a missing one or a bad command line with 2" with scenarios {
   with_tool(() => {
     write_file("bad", cloudy_night("Bad", "x"))

@@ -84,6 +84,25 @@ test "columns added anywhere change nothing, unless they repeat one that's used"
   }
 }
 
+type Commas = Int where 0 <= it <= 5
+
+test "commas that end lines above the table change nothing, not even a mistake's line" (
+  commas: [Commas; 8],
+  is_crlf: Bool,
+) {
+  above = "\n# Clear, then cloud\n# latitude:\n{headings.replace("Mildura", "Mildura, Vic")}\n"
+  var padded = ""
+  for i, line in above.lines() {
+    padded.add("{line}{",".repeat(commas[i])}{if is_crlf { "\r\n" } else { "\n" }}")
+  }
+
+  rows = two_streaks.trim_prefix(headings)
+  expect problem_with(padded + rows) == "none" and parse(padded + rows) == parse(above + rows)
+  expect parse(padded + rows).name == "Mildura, Vic"
+  expect problem_with(padded + rows + "A,2026-12-14T15:10:00Z,100,-20,\n")
+    == "line 13: a row has a different number of cells than the header"
+}
+
 test "a mistake in the headings is named" {
   expect problem_with("") == "there's no \"# station: ...\" line above the table"
   expect problem_with(top.replace("-34.2", "34S"))

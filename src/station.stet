@@ -52,12 +52,16 @@ pub fn parse(file: Str) -> Station {
   Station { name, place, streaks }
 }
 
+// A spreadsheet pads each line with commas, to the width of the table.
+const padding = ascii_set(", \t\r")
+
 // Returns the headings, and the file with their lines left blank so that the rest keep their
 // numbers. Only the lines above the table are headings, since a streak may be called "#1".
 fn split_headings(file: Str) -> (List<Heading>, Text) {
   var headings = List<Heading>(), rest = file, line = 0
   while not rest.is_empty() {
-    (text, after) = rest.cut('\n')
+    (padded, after) = rest.cut('\n')
+    text = padded.trim_end_chars(padding)
     if not text.is_blank() and not text.starts_with("#") { break }
     line += 1
     rest = after else ""

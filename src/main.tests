@@ -641,6 +641,10 @@ test "a streak whose partner was named with another is a duplicate" with scenari
   })
 }
 
+test "a duplicate isn't told that a streak which was only named fits better" with scenarios {
+  expect_golden_report("partner_named", "--pair A2+B5", "by_hand.txt")
+}
+
 test "each option takes effect" with scenarios {
   with_tool(() => {
     write_meteors([42s, 43s, 44s, 45s])

@@ -45,6 +45,27 @@ spec fn are_pair(side: Side, streak: Int, partner: Int, first: Int, second: Int)
   }
 }
 
+// The two streaks were seen together, and pass the geometry and the timing.
+spec fn pass_every_test(
+  side: Side,
+  streak: Int,
+  partner: Int,
+  found: Pairing,
+  tolerance: Duration,
+) -> Bool {
+  any each in found.candidates {
+    are_pair(side, streak, partner, each.first, each.second)
+      and each.verdict is :meteor(path)
+      and pairing.timing_miss(path, found.clock) <= tolerance
+  }
+}
+
+spec fn is_paired_by_hand(side: Side, partner: Int, found: Pairing) -> Bool {
+  any meteor in found.meteors {
+    meteor.is_by_hand and partner == if side == :first { meteor.second } else { meteor.first }
+  }
+}
+
 // What a reason says about the other camera is so.
 spec fn is_borne_out(
   reason: Reason,
@@ -54,11 +75,8 @@ spec fn is_borne_out(
   tolerance: Duration,
 ) -> Bool {
   match reason {
-    :partner_taken(partner) => any each in found.candidates {
-      are_pair(side, streak, partner, each.first, each.second)
-        and each.verdict is :meteor(path)
-        and pairing.timing_miss(path, found.clock) <= tolerance
-    }
+    :partner_taken(partner) => pass_every_test(side, streak, partner, found, tolerance)
+      and not is_paired_by_hand(side, partner, found)
     :mistimed(partner, miss) => miss > tolerance and any each in found.candidates {
       are_pair(side, streak, partner, each.first, each.second)
         and each.verdict is :meteor(path)

@@ -30,7 +30,7 @@ None.
   Both streaks are listed as unpaired.
 - A named pair skips the tests of timing, and no others. Naming it twice is the same as once.
 - Named pairs get their streaks first. A streak that loses its partner that way may pair with
-  another. Otherwise it's a duplicate, with the usual words, even if it was the closer fit.
+  another. Otherwise it's a duplicate, and is told that its partner is paired by hand.
 - A piece may begin before the pair above it ends, or even begins. Its own speed and direction don't
   matter. If it fits pairs of two meteors, it goes to the meteor whose first pair is listed first.
 - Toward the clock, two pieces are one meteor if one line could take in both of their gaps. Any pair

@@ -636,8 +636,19 @@ test "a streak whose partner was named with another is a duplicate" with scenari
     report = run_command("west east --pair W0+E1").stdout
     expect report.contains("Shared meteors: 1\n") and report.contains("  W0 + E1 at ")
     expect report.ends_with(
-      "  E0  2026-12-14T12:00:00.000Z  duplicate: W0 fits another streak better\n"
+      "  E0  2026-12-14T12:00:00.000Z  duplicate: W0 is paired by hand with another streak\n"
     )
+  })
+}
+
+test "at either station, only a duplicate whose own partner was named is told so" with scenarios {
+  arguments = each("west east --pair W0+E1", "east west --pair E1+W0")
+  later = Flight { start: dusk + 1h }
+  with_tool(() => {
+    write_night([Flight {}, later], [Flight {}, Flight { start: dusk + 2s }, later, later], 0s)
+    report = run_command(arguments).stdout
+    expect report.contains("duplicate: W0 is paired by hand with another streak\n")
+    expect report.contains("duplicate: W1 fits another streak better\n")
   })
 }
 

@@ -195,6 +195,8 @@ fn unpaired_section(own: Station, other: Station, entries: [Unpaired], estimate:
 fn reason_text(reason: Reason, other: Station, estimate: Estimate) -> Text {
   match reason {
     :partner_taken(partner) => "duplicate: {other.streaks[partner].name} fits another streak better"
+    :partner_named(partner) =>
+      "duplicate: {other.streaks[partner].name} is paired by hand with another streak"
     :below_horizon => "below the horizon: check the station's position and clock"
     :aircraft => "aircraft or satellite: slow or long-lasting"
     :insect => "insect: crooked, or too fast for a meteor"

@@ -5,6 +5,7 @@ test "each reason has its own words, and names the right partner" {
   other = Station { name: "East", place: east, streaks }
   cases: List<(Reason, Str)> = [
     (:partner_taken(1), "duplicate: E1 fits another streak better"),
+    (:partner_named(1), "duplicate: E1 is paired by hand with another streak"),
     (:below_horizon, "below the horizon: check the station's position and clock"),
     (:aircraft, "aircraft or satellite: slow or long-lasting"),
     (:insect, "insect: crooked, or too fast for a meteor"),

@@ -11,6 +11,7 @@ pub type Side = first | second
 // A partner is a position among the other station's streaks.
 pub type Reason =
   | partner_taken(partner: Int)
+  | partner_named(partner: Int)
   | below_horizon
   | aircraft
   | insect
@@ -77,6 +78,8 @@ spec fn is_borne_out(
   match reason {
     :partner_taken(partner) => pass_every_test(side, streak, partner, found, tolerance)
       and not is_paired_by_hand(side, partner, found)
+    :partner_named(partner) => pass_every_test(side, streak, partner, found, tolerance)
+      and is_paired_by_hand(side, partner, found)
     :mistimed(partner, miss) => miss > tolerance and any each in found.candidates {
       are_pair(side, streak, partner, each.first, each.second)
         and each.verdict is :meteor(path)
@@ -138,7 +141,7 @@ fn is_paired(side: Side, streak: Int, found: Pairing) -> Bool {
 fn likeliest(looks: Reason?, clue: Clue?) -> Reason {
   seen = clue?.reason else :alone
   match seen {
-    :partner_taken(_) => seen
+    :partner_taken(_) | :partner_named(_) => seen
     :mistimed(..) | :clock_unknown(..) if looks is some(:aircraft) => seen
     else => looks else seen
   }
@@ -172,7 +175,7 @@ fn clues_by_streak(side: Side, found: Pairing, tolerance: Duration) -> Map<Int, 
   var clues = Map<Int, Clue>()
   for candidate in found.candidates {
     (own, partner) = side.own_first(candidate.first, candidate.second)
-    keep_best(edit clues, own, clue_from(candidate.verdict, partner, found, tolerance))
+    keep_best(edit clues, own, clue_from(candidate.verdict, side, partner, found, tolerance))
   }
 
   for vote in unsettled_votes(found).sorted_by(each => each.gap.abs()) {
@@ -198,12 +201,24 @@ fn unsettled_votes(found: Pairing) -> List<Vote> {
 }
 
 // The nearer a candidate came to being a meteor, the lower its rank.
-fn clue_from(verdict: Verdict, partner: Int, found: Pairing, tolerance: Duration) -> Clue {
+fn clue_from(
+  verdict: Verdict,
+  side: Side,
+  partner: Int,
+  found: Pairing,
+  tolerance: Duration,
+) -> Clue {
   match verdict {
     :meteor(path) => {
       miss = pairing.timing_miss(path, found.clock)
-      if miss <= tolerance { return Clue { rank: 0, reason: :partner_taken(partner) } }
-      Clue { rank: 1, reason: :mistimed(partner, miss) }
+      if miss > tolerance { return Clue { rank: 1, reason: :mistimed(partner, miss) } }
+      is_named = found.meteors.any(
+        meteor => meteor.is_by_hand and side.own_first(meteor.first, meteor.second).1 == partner
+      )
+      Clue {
+        rank: 0,
+        reason: if is_named { :partner_named(partner) } else { :partner_taken(partner) },
+      }
     }
     :rejected(why) => Clue { rank: rank_of(why), reason: :rejected(partner, why) }
   }

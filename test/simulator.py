@@ -155,5 +155,17 @@ def night(folder, seed, shared, lone, clutter, offset=0, drift=0, shower_share=0
     return [camera.write(f"{folder}/{camera.name.lower()}.csv") for camera in cameras]
 
 
+def cloudy_night(folder, seed, shared, lone):
+    """Like night, but meteors are only shared for two hours, and the clock jumps 43 s back after one."""
+    rng = random.Random(seed)
+    cameras = [Camera("Mildura", (-34.19, 142.16, 0.05)),
+               Camera("Renmark", (-34.17, 140.75, 0.02), 41.5, 0.6, [(3600, -43)])]
+    for _ in range(shared):
+        meteor(rng, cameras, rng.uniform(0, 7200), rng.random() < 0.8)
+    for seen_by in [cameras[:1], cameras[1:]] * lone:
+        meteor(rng, seen_by, rng.uniform(0, NIGHT_SECONDS), rng.random() < 0.8)
+    return [camera.write(f"{folder}/{camera.name.lower()}.csv") for camera in cameras]
+
+
 if __name__ == "__main__":
     night(sys.argv[1], seed=1, shared=5, lone=1, clutter=2, offset=41.5, drift=0.6)

@@ -222,6 +222,42 @@ test "on a busy night, there may be more jumps than one part's stretch could pas
   expect counts_of(busy_night(List.filled(20, 6), 40s, 100ms, 1)).size == 20
 }
 
+// A pair a minute, in parts of these sizes. Cloud comes twice, anywhere in the night. In each spell
+// of it, three chance pairs agree on one gap and two on another, so no spell can be a part.
+fn cloudy_night(sizes: [Int], edit rng: random.Rng) -> List<Vote> {
+  var runs = List<List<Duration>>()
+  for i, size in sizes {
+    for _ in 0..size { runs.push([-43s * i + 1ms * rng.between(-100, 100)]) }
+  }
+
+  var gap = 0s
+  for _ in 0..2 {
+    var cloud = List<Duration>()
+    for _ in 0..rng.below(25) {
+      gap += 12s
+      cloud.extend([gap, gap + 6s, gap, gap + 6s, gap])
+    }
+
+    // It's often at an end of the night, or at a jump.
+    between_parts = sizes[..rng.below(sizes.size + 1)].sum()
+    runs.insert(if rng.below(2) == 0 { between_parts } else { rng.below(runs.size) }, cloud)
+  }
+
+  gaps = runs.join([])
+  votes_of(List.filled_by(gaps.size, i => (1m * i, gaps[i])))
+}
+
+test "every jump is found, however long the cameras have only chance pairs" (seed: u16) {
+  var rng = random.new(seed), sizes = List<Int>()
+  for _ in 0..(2 + rng.below(3)) { sizes.push(12 + rng.below(20)) }
+  found = follow(cloudy_night(sizes, edit rng), usual)
+  fits = if found is :corrected(parts) { parts.map(part => part.fit) } else { [] }
+  expect fits.size == sizes.size
+  for i, fit in fits {
+    expect fit.support.all(vote => (vote.gap + 43s * i).abs() <= 100ms)
+  }
+}
+
 test "timing that's too loose for the tolerance neither hides a jump nor makes one" {
   sizes: List<Int> = each([300], [150, 150])
   expect counts_of(busy_night(sizes, 40s, 600ms, each(0..3))).size == sizes.size

@@ -74,12 +74,13 @@ def check_night(seed, offset, drift, most_false=0, jumps=(), **counts):
 
 
 def check_named(seed, **counts):
-    """Naming every pair that the clock found changes only their headings."""
+    """Naming every pair that the clock found changes only their headings, and their duplicates' words."""
     night(".", seed, offset=130, drift=-0.7, **counts)
     report = run()
     options = [f"--pair={first}+{second}" for first, second, *_ in METEOR.findall(report)]
     unmarked, marks = re.subn(r", paired by hand with the second clock \S+ s ahead", "", run(*options))
-    assert marks == len(options) > 0 and unmarked == report, (seed, marks, len(options))
+    expected = report.replace("fits another streak better", "is paired by hand with another streak")
+    assert marks == len(options) > 0 and unmarked == expected, (seed, marks, len(options))
 
 
 def check_nothing_shared(seed, lone):

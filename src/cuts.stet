@@ -8,18 +8,38 @@ const max_quiet_votes = 32
 // On a busier night, this keeps the work from growing with the square of the number of jumps.
 const max_busy_stride = 12
 
+// There may be several coarser proposals, and the right one has few wrong cuts to pass over.
+const coarse_stride = 3
+
 // `positions` go up from 0 to the number of votes. A part's stretch runs from one of them to
 // another that's at most `stride` further on in that list.
 pub data Cuts { positions: List<Int>, stride: Int }
 
-// The votes have to be in order of time.
-pub fn propose(votes: [Vote], limits: Limits) -> Cuts {
+// Each proposal is searched by itself. The votes have to be in order of time.
+pub fn propose(votes: [Vote], limits: Limits) -> List<Cuts> {
   if votes.size <= max_quiet_votes {
-    return Cuts { positions: List.filled_by(votes.size + 1, i => i), stride: votes.size }
+    return [Cuts { positions: List.filled_by(votes.size + 1, i => i), stride: votes.size }]
   }
 
-  changes = changes_of_line(votes, local_lines(votes, limits), limits)
-  Cuts { positions: [0] + changes + [votes.size], stride: max_busy_stride }
+  lines = local_lines(votes, limits)
+  var cost = least_cost_of_change, changes = changes_of_line(votes, lines, cost, limits)
+  finest = Cuts { positions: [0] + changes + [votes.size], stride: max_busy_stride }
+  if changes.size <= max_busy_stride { return [finest] }
+
+  // While the cameras share few meteors, the trail hops after chance pairs, and may cut one part
+  // more often than a stretch can pass over. Those hops gain little, so a higher cost drops them.
+  var proposals: List<Cuts> = [finest]
+  while not changes.is_empty() {
+    cost *= 2.0
+    fewer = changes_of_line(votes, lines, cost, limits)
+    if fewer != changes {
+      proposals.push(Cuts { positions: [0] + fewer + [votes.size], stride: coarse_stride })
+    }
+
+    changes = fewer
+  }
+
+  proposals
 }
 
 // The likely lines of windows that hold from half of the votes down to two. Each window overlaps
@@ -59,12 +79,17 @@ fn stands_in_for(line: ErrorLine, fit: Fit, limits: Limits) -> Bool {
 // last.
 data Trail { score: F64 = 0.0, changes: List<Int> = [], run: Int = 0 }
 
-// A change has to gain a vote, and how far the votes miss their lines only settles a tie.
-const cost_of_change = 0.9
+// A change has to gain at least a vote, and how far the votes miss their lines only settles a tie.
+const least_cost_of_change = 0.9
 const cost_of_miss = 0.01
 
 // Where the trail with the best score changes lines, by Viterbi's algorithm.
-fn changes_of_line(votes: [Vote], lines: [ErrorLine], limits: Limits) -> List<Int> {
+fn changes_of_line(
+  votes: [Vote],
+  lines: [ErrorLine],
+  cost_of_change: F64,
+  limits: Limits,
+) -> List<Int> {
   // For each line, the best trail that ends on it.
   var trails = List.filled(lines.size, Trail {})
   for position, vote in votes {

@@ -46,7 +46,14 @@ pub fn follow(votes: [Vote], limits: Limits) -> Estimate {
   if steady is :corrected([Part { rival: 0, .. }]) { return steady }
 
   in_order = votes.sorted_by(vote => vote.time)
-  divided = best_division(in_order, cuts.propose(in_order, limits), limits) else return steady
+  var divisions = List<List<Part>>()
+  for proposed in cuts.propose(in_order, limits) {
+    invariant every parts in divisions { qualifies(parts, votes, limits) }
+
+    divisions.push(best_division(in_order, proposed, limits) else continue)
+  }
+
+  divided = divisions.min_by(parts => rank(parts, limits)) else return steady
   if steady is :corrected(whole) and rank(whole, limits) <= rank(divided, limits) { return steady }
   :corrected(divided)
 }

@@ -234,8 +234,8 @@ fn cloudy_night(sizes: [Int], edit rng: random.Rng) -> List<Vote> {
   for _ in 0..2 {
     var cloud = List<Duration>()
     for _ in 0..rng.below(25) {
-      gap += 12s
-      cloud.extend([gap, gap + 6s, gap, gap + 6s, gap])
+      gap += 30s
+      cloud.extend([gap, gap + 15s, gap, gap + 15s, gap])
     }
 
     // It's often at an end of the night, or at a jump.

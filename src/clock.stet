@@ -34,7 +34,7 @@ const no_error = ErrorLine { time: Moment.epoch(), offset_seconds: 0.0, drift: 0
 
 // How a line is drawn through a band of votes. The closest line is nearer the truth, but may leave
 // some of them out. The band's middle keeps them all, but chance votes at its edge pull it aside.
-pub type Placing = closest | middle
+type Placing = closest | middle
 
 // A line, and independent votes that agree with it, in order of time.
 pub data Fit { line: ErrorLine, support: List<Vote> }
@@ -167,12 +167,18 @@ pub fn estimate(votes: [Vote], limits: Limits) -> Estimate {
   claim if result is :too_few(pairs) { pairs < limits.min_pairs }
 
   // The closest line may drop the very pair that the correction needs.
-  closest = estimate_by(:closest, votes, limits)
-  if closest is :corrected(..) { closest } else { estimate_by(:middle, votes, limits) }
+  band = fullest_band(votes, limits)
+  closest = estimate_by(band, :closest, votes, limits)
+  if closest is :corrected(..) { closest } else { estimate_by(band, :middle, votes, limits) }
 }
 
-inline fn estimate_by(placing: Placing, votes: [Vote], limits: Limits) -> Estimate {
-  best = best_fit(placing, votes, limits)
+inline fn estimate_by(
+  band: ErrorLine,
+  placing: Placing,
+  votes: [Vote],
+  limits: Limits,
+) -> Estimate {
+  best = fit_through(band, placing, votes, limits)
   pairs = best.support.size
   if pairs < limits.min_pairs { return :too_few(pairs) }
 
@@ -211,8 +217,8 @@ pub fn largest_group(votes: [Vote], limits: Limits) -> Fit {
   if middle.support.size > closest.support.size { middle } else { closest }
 }
 
-pub fn best_fit(placing: Placing, votes: [Vote], limits: Limits) -> Fit {
-  fit_through(fullest_band(votes, limits), placing, votes, limits)
+pub fn closest_fit(votes: [Vote], limits: Limits) -> Fit {
+  fit_through(fullest_band(votes, limits), :closest, votes, limits)
 }
 
 fn fit_through(band: ErrorLine, placing: Placing, votes: [Vote], limits: Limits) -> Fit {

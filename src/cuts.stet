@@ -49,7 +49,7 @@ fn local_lines(votes: [Vote], limits: Limits) -> List<ErrorLine> {
   while steps <= votes.size {
     for step in 0..(steps - 1) {
       window = votes[(votes.size * step / steps)..(votes.size * (step + 2) / steps)]
-      fit = clock.best_fit(:closest, window, limits)
+      fit = clock.closest_fit(window, limits)
       if fit.support.size < 2 or lines.any(line => stands_in_for(line, fit, limits)) { continue }
       if is_likely(fit, window, limits) { lines.push(fit.line) }
     }

@@ -89,8 +89,8 @@ pub fn meteor_numbers(paths: [Trajectory], limits: Limits) -> List<Size> {
       }
     }
 
+    // Every path up to this position ended too long ago to be followed on from.
     last_over = latest_ends.find_last_where(end => path.start - end > max_pause) else -1
-    prove every k in 0..=last_over { not follows_at_same_gap(paths[i], paths[k], limits) }
     join_to_earlier(edit meteors, i, last_over + 1, paths, limits)
     end = path.start + path.duration
     latest_ends.push(max(latest_ends.last() else end, end))

@@ -1,7 +1,8 @@
 # Notes
 
 ## Open questions about the spec
-None.
+- Should a named pair at another gap join two pieces toward the clock, as it does in the list? Rule
+  15 says so, and rule 10 says not. For now rule 10 wins, so those two pieces still count as two.
 
 ## Rules that must always hold
 1. Two streaks are never paired just because they were close in time. Their sight lines have to
@@ -36,7 +37,6 @@ None.
 - Toward the clock, two pieces are one meteor if one line could take in both of their gaps. Any pair
   that passes the geometry can join pieces that way, even if it doesn't vote or isn't listed, and one
   that fits two meteors joins them. This goes for the next best gap and thin stretches too.
-- A named pair at another gap joins pieces in the list, but not toward the clock, because of rule 10.
 - The report says to split the night only if there's no correction because neither gap stands out.
 - The rules for parts alone decide whether the clock jumped, however loose the timing is.
 - A part's reach leaves out the two pairs that bound it. Every other pair in it may count toward the

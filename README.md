@@ -67,7 +67,8 @@ The four lines above the table are required, and other `#` lines there are comme
 longitude are degrees north and east. Each row is one timed direction, and rows with the same
 `streak` are one detection. `time` is by the station's own clock, and ends in `Z` or an offset such
 as `+10:30`. `ra` and `dec` are J2000 degrees, measured against the stars. Rows and columns can be
-in any order, and other columns are ignored.
+in any order, and other columns are ignored. Above the table, commas at the end of a line are
+ignored, since a spreadsheet adds them.
 
 ## Options
 
@@ -113,11 +114,13 @@ streak that's named with two partners.
   60 to 160 km up, end 15 to 160 km up, climb no more than 5°, and average 9 to 80 km/s.
 - **The clock.** Each pair that passes those tests, with speeds within 10%, votes for its time gap.
   The correction is an offset and a steady drift, fitted to the largest group of independent pairs
-  that agree. Pairs are independent if they share no streak and are at least 10 s apart. It needs
-  `--min-pairs` of them, and more than twice as many as the next best gap. Otherwise the clocks are
-  used as they are. Pairs that are over two thirds of `--tolerance` from the true error may be
-  missed, so allow half as much again as the cameras' timing can be out. The drift is extended
-  beyond the pairs, so if they span under 30 minutes, the report warns that it's rough.
+  that agree. Pairs are independent if they share no streak, are at least 10 s apart, and aren't
+  pieces of one meteor. It needs `--min-pairs` of them, and more than twice as many as the next best
+  gap, whose count is at least what the other pairs would give a steady correction of their own.
+  Otherwise the clocks are used as they are. Pairs that are over two thirds of `--tolerance` from
+  the true error may be missed, so allow half as much again as the cameras' timing can be out. The
+  drift is extended beyond the pairs, so if they span under 30 minutes, the report warns that it's
+  rough.
 - **Jumps.** If the clock jumped, as at a reboot or a time sync, the correction is in parts, each
   with its own offset and drift. Between two parts, the report has a line such as
   `Jump: 43.10 s back, between TIME and TIME`. One part's pairs all come before the next's, and all
@@ -125,10 +128,14 @@ streak that's named with two partners.
   has to earn its correction as above, among the pairs in its reach. Midway between two parts, their
   lines have to differ by over twice `--tolerance`, and each needs `--min-pairs` pairs that are
   beyond `--tolerance` from the other's line. The correction with the most pairs wins, then the one
-  with the fewest parts, and then the straightest.
+  with the fewest parts, and then the straightest. If one of several parts has under 10 pairs, and
+  at most four times as many as its next best gap, the report warns that it barely stands out.
 - **Thin stretches.** Before, between or after the parts, two or more independent pairs of unpaired
   streaks may agree on another gap. The report then says that the clock may have jumped, and gives
   those streaks as "clock unknown". They stay unpaired.
+- **Unchecked ends.** If at least `--min-pairs` of the first station's "one camera only" streaks
+  begin over an hour after the correction's last pair, the report says that no pair checks the clock
+  after that, and suggests raising `--max-offset`. It does the same before the first pair.
 - **Pairs.** Streaks that pass the geometry and agree with the clock are paired, closest first.
   Between two parts' pairs either line will do, since nobody knows just when the clock jumped. With
   no correction, the report says that any meteor may be a chance pair, and that "one camera only"
@@ -144,7 +151,7 @@ Two meteors of one shower that fly side by side at one moment, each seen by only
 be told from one meteor. That made 5 of 1,415 pairs on a simulated shower's peak, and 86 of 9,413 on
 a night with 20,000 streaks at each station. Far more rarely, two unrelated meteors pass too. The
 peak, with 3,000 streaks at each station, takes about a second, or a few with a dozen jumps or more.
-20,000 take up to a minute.
+20,000 take up to a minute, or several if the clock jumps or the cameras share nothing for hours.
 
 ## What it can't see
 
@@ -160,9 +167,18 @@ peak, with 3,000 streaks at each station, takes about a second, or a few with a 
   isn't corrected, and its pairs count against the parts beside it, which can cost the night its
   correction. It isn't pointed out if it has only one pair, or if the clock came back to the same
   line afterward. Two chance pairs can also bring up "The clock may have jumped".
+- **A jump beyond `--max-offset`.** "No pair checks the clock" is only a hint. It also appears when
+  all is well, as when cloud covered the second camera. And it's missing if the jump left too few
+  lone streaks, or only ones within an hour of the pairs. It's missing too if the clock jumped back
+  later, or if chance pairs on a busy night carry the correction on past the jump.
+- **A part that's only chance.** On a busy night, chance pairs can earn a part, so that a steady
+  clock seems to jump and they're listed as meteors. "This part barely stands out" is only a hint
+  too. A real part with few pairs can get it. A chance part doesn't if it has 10 pairs, or over four
+  times its next best gap's, and nor does a correction's only part.
 - **A drift that bends.** Each part is a straight line. A drift that changes, or is beyond
   `--max-drift`, loses meteors or is shown as small jumps. Rarely, so is timing that's too loose for
-  `--tolerance`.
+  `--tolerance`. So is a steady clock on a very busy night, if the cameras share nothing for hours in
+  the middle of it, since chance pairs there tilt the lines on either side.
 - **A small jump.** One of up to twice `--tolerance` is never shown, and nor is a larger one if one
   slanted line takes in as many pairs.
 - **Every way to divide a busy night.** With up to 32 pairs that vote, it tries a jump between every
@@ -188,6 +204,12 @@ These are proved of what the program finds, before it's written out as a report:
 - Every part of a correction rests on at least `--min-pairs` independent pairs. Each pair passes the
   geometry, with speeds within 10%. Its gap is within `--max-offset`, and within `--tolerance` of
   that part's correction.
+- A part has more than twice as many pairs as its next best gap. Given the same pairs, that count is
+  never less than a steady correction would have from those that don't agree with the part. Picking
+  out the pairs in each part's reach, and counting from those, is only tested.
+- Pairs are numbered by meteor, and no two of a correction's pairs have the same number. A piece
+  gets the number of any pair above it that it follows on from, if one line could take in both gaps.
+  That those numbers reach the clock's pairs, and match the listed meteors, is only tested.
 - A part's pairs all come at least 10 s before any later part's, and share no streak with them.
 - Every jump that's reported is over twice `--tolerance`. The parts on either side each have
   `--min-pairs` pairs that the other's correction doesn't fit.
@@ -196,8 +218,8 @@ These are proved of what the program finds, before it's written out as a report:
   would be by then, so nearness in time alone never makes one. A piece names its meteor's first
   pair. If two meteors would do, it's the one that's listed first.
 - A reason that names a streak of the other camera gives what the tests found for those two streaks.
-  For a duplicate, that's only that they passed, and not that another streak fits better. After
-  `--pair`, the report can say "fits another streak better" of a worse fit.
+  For a duplicate, that's only that they passed, and not that another streak fits better. It's told
+  that its partner is paired by hand just when that's so.
 - "One camera only" is never said of a streak that was seen together with one of the other's.
 
 "Seen together" means that two streaks overlap in time, give or take `--tolerance`, by the
@@ -213,14 +235,13 @@ streaks are straight or overlap in time. They don't rule out a crash. These are 
 - That the real clock error and the real pairs are found, that the closer of two rivals wins, and
   that chance seldom yields a correction.
 - That the jumps are found, and the best division chosen. On generated quiet nights, that's compared
-  with a slow search of every division. On a busy night, even a large jump can be missed
-  (REVIEWS.md, bug 1).
-- The limit on drift, and the count for the next best gap in each part's reach.
+  with a slow search of every division. Busy nights are also tried with hours of cloud.
+- The limit on drift.
 - Finding the thin stretches, and the largest group in each.
 - That a path doesn't climb, and that sight lines meet in front of the cameras, above the horizon.
 - The reasons that go by a streak's looks, and which reason is given when several apply.
-- That the report names the option to raise when the clock is beyond its limit all night. If the
-  clock jumps to beyond `--max-offset`, later meteors can be lost with no such advice.
+- That the report names the option to raise when the clock is beyond its limit all night, and gives
+  "No pair checks the clock" and "This part barely stands out" by the rules above.
 - Finding the streaks that `--pair` names, refusing it only for the reasons above, and writing
   "paired by hand" for each marked pair. Also that a named pair's second streak is rightly moved to
   the first's date, which is done before its geometry is tested.
@@ -232,4 +253,4 @@ streaks are straight or overlap in time. They don't rule out a crash. These are 
   files has to appear in the report just once.
 
 The ranges of the options and of a file's numbers are checked on every run. It hasn't been tried on
-real cameras' data.
+real cameras' data. slow/more_cloudy.py tries more large nights than `stet test --scripts` does.

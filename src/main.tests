@@ -132,6 +132,11 @@ test "each station's unpaired streaks are listed with their reasons" with scenar
   })
 }
 
+test "the report gives reasons from a streak's looks, and from the test that it failed"
+    with scenarios {
+  expect_golden_report(each("looks_and_duplicate", "coincidences"))
+}
+
 // Something that the cameras record, in one of a few slots so that events often coincide.
 type Kind = both | west_only | east_only | twice_in_east | two_speeds | shallow | flash
 type Slot = Int where 0 <= it < 8
@@ -290,6 +295,10 @@ test "a clock that jumps is corrected in parts" with scenarios {
 
 test "either line pairs streaks between two parts, and neither does in the other" with scenarios {
   expect_golden_report("between_parts")
+}
+
+test "a pair that fits the lines of two parts goes where it's straighter" with scenarios {
+  expect_golden_report("fits_both_lines")
 }
 
 test "a part of four pairs against one is doubted, and one of five isn't" with scenarios {
@@ -668,6 +677,16 @@ test "each option takes effect" with scenarios {
   })
 }
 
+test "the whole report follows the limits that the options set" with scenarios {
+  (night, options) = each(
+    ("wide_limits", "--max-offset 2h --max-drift 6"),
+    ("loose_timing", "--tolerance 2s"),
+    ("narrow_crossing", "--min-angle 17"),
+  )
+
+  expect_golden_report(night, options)
+}
+
 test "the defaults are README.md's" with scenarios {
   with_tool(() => {
     help = run_command("--help").stdout
@@ -723,6 +742,15 @@ test "a bad file exits with 1, and a missing one or a bad command line with 2" w
     expect run_command("west x")
       == CommandResult { exit_code: 2, stderr: "meteors: x: no such file or folder\n" }
     expect run_command("west").exit_code == 2
+  })
+}
+
+test "a row that's repeated stops the run, and both of its lines are named" with scenarios {
+  with_tool(() => {
+    expect run_on_golden("repeated_row", "") == CommandResult {
+      exit_code: 1,
+      stderr: "meteors: beta.csv: line 18: this streak already has a row for this time, on line 6\n",
+    }
   })
 }
 

@@ -5,9 +5,10 @@ import ./earth
 import ./sky { Flight, dusk, place }
 import ./streak { Streak }
 
-fn cloudy_night(name: Str, longitude: Str) -> Text {
+fn station_file(name: Str, longitude: Str, streaks: [Streak]) -> Text {
   "# station: {name}\n# latitude: -34.2\n# longitude: {longitude}\n# elevation_m: 50\n"
     + "streak,time,ra,dec\n"
+    + streaks.map(streak => rows_of(streak)).join("")
 }
 
 fn rows_of(streak: Streak) -> Text {
@@ -19,38 +20,32 @@ fn rows_of(streak: Streak) -> Text {
   rows.join("")
 }
 
-// Writes a meteor an hour, with these errors on the eastern clock.
-fn write_meteors(errors: [Duration]) {
-  var west = cloudy_night("West", "141"), east = cloudy_night("East", "142")
-  for i, error in errors {
-    flight = Flight { start: dusk + 1h * i }
-    west.add(rows_of(flight.seen(sky.west, name: "W{i}")))
-    east.add(rows_of(flight.seen(sky.east, error, "E{i}")))
-  }
-
-  write_file("west", west)
-  write_file("east", east)
+// Writes the two stations' files, which are called west and east.
+fn write_streaks(wests: [Streak], easts: [Streak]) {
+  write_file("west", station_file("West", "141", wests))
+  write_file("east", station_file("East", "142", easts))
 }
 
-fn write_night(wests: [Flight], easts: [Flight], error: Duration) {
-  var west = cloudy_night("West", "141"), east = cloudy_night("East", "142")
-  for i, flight in wests { west.add(rows_of(flight.seen(sky.west, name: "W{i}"))) }
-  for i, flight in easts { east.add(rows_of(flight.seen(sky.east, error, "E{i}"))) }
-  write_file("west", west)
-  write_file("east", east)
+// Names the streaks W0, W1, ... and E0, E1, ... `error_of` gives the eastern clock's error for the
+// flight at each position.
+fn write_flights(wests: [Flight], easts: [Flight], error_of: fn(Int) -> Duration) {
+  write_streaks(
+    List.filled_by(wests.size, i => wests[i].seen(sky.west, name: "W{i}")),
+    List.filled_by(easts.size, i => easts[i].seen(sky.east, error_of(i), "E{i}")),
+  )
+}
+
+// Writes a meteor an hour, with these errors on the eastern clock.
+fn write_meteors(errors: [Duration]) {
+  flights = List.filled_by(errors.size, i => Flight { start: dusk + 1h * i })
+  write_flights(flights, flights, i => errors[i])
 }
 
 fn prints(arguments: Str, part: Str) -> Bool {
   run_command("west east {arguments}".trim()).stdout.contains(part)
 }
 
-fn with_tool(scene: fn()) {
-  scenarios.run(main, autostart: false, () => {
-    write_file("west", cloudy_night("West", "141"))
-    write_file("east", cloudy_night("East", "142"))
-    scene()
-  })
-}
+fn with_tool(scene: fn()) { scenarios.run(main, autostart: false, () => scene()) }
 
 // Each folder in golden/ has two stations' files, and the whole report on them.
 const golden = embed "golden/"
@@ -76,6 +71,7 @@ fn expect_golden_report(night: Str, options: Str = "", report: Str = "report.txt
 
 test "a cloudy night is not an error" with scenarios {
   with_tool(() => {
+    write_streaks([], [])
     expect run_command("west east") == CommandResult {
       stdout: """
         Stations, 92 km apart
@@ -175,7 +171,7 @@ test "the report lists every streak once, and pairs just the meteors that both c
 
   is_clock_known = not is_clock_off or shared.count(count => count > 0) >= 4
   with_tool(() => {
-    write_night(wests, easts, error)
+    write_flights(wests, easts, _ => error)
     lines = run_command("west east").stdout.lines().map(line => line.words().map(word => "{word}"))
     meteors = lines.filter(words => words.get(1) == "+")
     expect meteors.size == if is_clock_known { shared.sum() } else { 0 }
@@ -215,8 +211,7 @@ type PieceCounts = List<PieceCount> where it.size <= 9
 test "each meteor counts once, however many pieces it's in and whatever flies beside it" (
   piece_counts: PieceCounts,
 ) with scenarios {
-  var west = cloudy_night("West", "141"), east = cloudy_night("East", "142")
-  var endings = Map<Text, Text>()
+  var wests = List<Streak>(), easts = List<Streak>(), endings = Map<Text, Text>()
   for i, count in piece_counts {
     longitude = 141.4 + 0.1 * F64(i % 3)
     flight = Flight {
@@ -228,8 +223,8 @@ test "each meteor counts once, however many pieces it's in and whatever flies be
 
     for piece in 0..count {
       (from, to) = (F64(piece) / 4.0, F64(piece) / 4.0 + 0.15)
-      west.add(rows_of(flight.seen(sky.west, 0s, "W{i}.{piece}", from, to)))
-      east.add(rows_of(flight.seen(sky.east, 0s, "E{i}.{piece}", from, to)))
+      wests.push(flight.seen(sky.west, 0s, "W{i}.{piece}", from, to))
+      easts.push(flight.seen(sky.east, 0s, "E{i}.{piece}", from, to))
       endings["  W{i}.{piece} + E{i}.{piece}"] = if piece == 0 {
         "Z"
       } else {
@@ -239,8 +234,7 @@ test "each meteor counts once, however many pieces it's in and whatever flies be
   }
 
   with_tool(() => {
-    write_file("west", west)
-    write_file("east", east)
+    write_streaks(wests, easts)
     lines = run_command("west east").stdout.lines().map(line => "{line}")
     expect lines.has("Shared meteors: {piece_counts.count(count => count > 0)}")
     for names, ending in endings {
@@ -368,7 +362,7 @@ test "the report says where no pair checks the clock, just when enough lone stre
   }
 
   with_tool(() => {
-    write_night(wests, easts, 42s)
+    write_flights(wests, easts, _ => 42s)
     expect prints("--min-pairs {min_pairs}", "{ending}\nShared meteors: 8\n")
   })
 }
@@ -411,19 +405,17 @@ test "a drift is called rough just when its pairs span under 30 minutes, however
   is_drifting_fast: Bool,
 ) with scenarios {
   span = 1m * minutes + 30s
-  var west = cloudy_night("West", "141"), east = cloudy_night("East", "142")
-  west.add(rows_of(Flight { start: dusk + 5h }.seen(sky.west, name: "late")))
-  for i in 0..4 {
-    // Each has its own speed, so that none pairs with another by chance.
-    flight = Flight { start: dusk + span * i / 3, speed_km_s: 20.0 * (1.3).powi(i) }
-    drifted = if is_drifting_fast { (flight.start - dusk) / 1700 } else { 0s }
-    west.add(rows_of(flight.seen(sky.west, name: "W{i}")))
-    east.add(rows_of(flight.seen(sky.east, 42s + drifted, "E{i}")))
-  }
+
+  // Each has its own speed, so that none pairs with another by chance.
+  flights = List.filled_by(4, i => {
+    Flight { start: dusk + span * i / 3, speed_km_s: 20.0 * (1.3).powi(i) }
+  })
 
   with_tool(() => {
-    write_file("west", west)
-    write_file("east", east)
+    write_flights(flights + [Flight { start: dusk + 5h }], flights, i => {
+      42s + if is_drifting_fast { (flights[i].start - dusk) / 1700 } else { 0s }
+    })
+
     report = run_command("west east").stdout
     drift = "  Drift: {if is_drifting_fast { "+2.00" } else { "+0.00" }} s an hour\n"
     expect report.contains(drift) and report.contains("rough") == (span < 30m)
@@ -464,7 +456,7 @@ test "a clock that's an hour out isn't just put down to a reset" with scenarios 
   with_tool(() => {
     // These are 20 minutes and a few seconds apart, so that unrelated ones make chance pairs.
     flights = List.filled_by(16, i => Flight { start: dusk + 20m * i + 30s * (i % 2) })
-    write_night(flights, flights, 1h)
+    write_flights(flights, flights, _ => 1h)
     expect prints("", "Neither stands out") and prints("", "raise --max-offset")
   })
 }
@@ -473,16 +465,13 @@ test "a clock that's an hour out isn't just put down to a reset" with scenarios 
 // four times by chance. They're 45 s past a minute, which a clock that starts 15 s past one can't
 // reach within the limit on drift.
 fn write_drifting_night(offset: Duration, hourly_drift: Duration, is_busy: Bool) {
-  var west = cloudy_night("West", "141"), east = cloudy_night("East", "142")
-  for i in 0..if is_busy { 18 } else { 10 } {
-    flight = Flight { start: dusk + 40m * i, speed_km_s: 12.0 * (1.2).powi(i % 10) }
-    error = if i < 10 { offset + hourly_drift * i * 2 / 3 } else { 105s + 2m * (i % 2) }
-    west.add(rows_of(flight.seen(sky.west, name: "W{i}")))
-    east.add(rows_of(flight.seen(sky.east, error, "E{i}")))
-  }
+  flights = List.filled_by(if is_busy { 18 } else { 10 }, i => {
+    Flight { start: dusk + 40m * i, speed_km_s: 12.0 * (1.2).powi(i % 10) }
+  })
 
-  write_file("west", west)
-  write_file("east", east)
+  write_flights(flights, flights, i => {
+    if i < 10 { offset + hourly_drift * i * 2 / 3 } else { 105s + 2m * (i % 2) }
+  })
 }
 
 test "the report names each option whose limit the clock is beyond, and none if all is well" (
@@ -547,8 +536,7 @@ test "a pair that's named twice is listed once" with scenarios {
 
 test "a pair's name is split at its first +, and keeps the spaces inside a name" with scenarios {
   with_tool(() => {
-    write_file("west", cloudy_night("West", "141") + rows_of(Flight {}.seen(sky.west, 0s, "a b")))
-    write_file("east", cloudy_night("East", "142") + rows_of(Flight {}.seen(sky.east, 1h, "c+d")))
+    write_streaks([Flight {}.seen(sky.west, 0s, "a b")], [Flight {}.seen(sky.east, 1h, "c+d")])
     expect prints("--pair 'a b+c+d'", "  a b + c+d at ")
   })
 }
@@ -594,7 +582,7 @@ test "a named pair that fails the geometry is refused, with the reason" with sce
   )
 
   with_tool(() => {
-    write_night([Flight {}, flash], [Flight {}, flash, Flight { speed_km_s: 60.0 }], 42s)
+    write_flights([Flight {}, flash], [Flight {}, flash, Flight { speed_km_s: 60.0 }], _ => 42s)
     expect run_command("west east --pair {options}") == refused_pair(message)
   })
 }
@@ -641,7 +629,7 @@ test "naming pairs marks just those, and leaves the correction and the other pai
 
 test "a streak whose partner was named with another is a duplicate" with scenarios {
   with_tool(() => {
-    write_night([Flight {}], [Flight {}, Flight { start: dusk + 2s }], 0s)
+    write_flights([Flight {}], [Flight {}, Flight { start: dusk + 2s }], _ => 0s)
     report = run_command("west east --pair W0+E1").stdout
     expect report.contains("Shared meteors: 1\n") and report.contains("  W0 + E1 at ")
     expect report.ends_with(
@@ -654,7 +642,11 @@ test "at either station, only a duplicate whose own partner was named is told so
   arguments = each("west east --pair W0+E1", "east west --pair E1+W0")
   later = Flight { start: dusk + 1h }
   with_tool(() => {
-    write_night([Flight {}, later], [Flight {}, Flight { start: dusk + 2s }, later, later], 0s)
+    write_flights(
+      [Flight {}, later],
+      [Flight {}, Flight { start: dusk + 2s }, later, later],
+      _ => 0s,
+    )
     report = run_command(arguments).stdout
     expect report.contains("duplicate: W0 is paired by hand with another streak\n")
     expect report.contains("duplicate: W1 fits another streak better\n")
@@ -733,7 +725,8 @@ test "a file that was saved from a spreadsheet is read" with scenarios {
 
 test "a bad file exits with 1, and a missing one or a bad command line with 2" with scenarios {
   with_tool(() => {
-    write_file("bad", cloudy_night("Bad", "x"))
+    write_streaks([], [])
+    write_file("bad", station_file("Bad", "x", []))
     expect run_command("west bad") == CommandResult {
       exit_code: 1,
       stderr: "meteors: bad: line 3: longitude must be a number from -180 to 180\n",
@@ -757,9 +750,8 @@ test "a row that's repeated stops the run, and both of its lines are named" with
 test "a name can't control the terminal" with scenarios {
   with_tool(() => {
     sly = "\u{1b}[2J"
-    rows = rows_of(Flight {}.seen(sky.east, name: sly))
-    write_file("east", cloudy_night(sly, "142") + rows)
-    write_file("west", cloudy_night("West", "141") + rows_of(Flight {}.seen(sky.west)))
+    write_file("east", station_file(sly, "142", [Flight {}.seen(sky.east, name: sly)]))
+    write_file("west", station_file("West", "141", [Flight {}.seen(sky.west)]))
     option = each("", "--min-angle 75")
     expect prints(option, "  \u{fffd}[2J at") and not prints(option, "\u{1b}")
   })
@@ -767,6 +759,7 @@ test "a name can't control the terminal" with scenarios {
 
 test "a reader that goes away ends the tool with 141" with scenarios {
   with_tool(() => {
+    write_streaks([], [])
     process = start_command("west east")
     process.close_output()
     expect process.wait_for_exit(1m) == 141

@@ -691,31 +691,27 @@ test "the defaults are README.md's" with scenarios {
 }
 
 test "each option's range is README.md's" with scenarios {
-  (option, inside, outside) = each(
-    ("--max-offset", "0s", "-1ms"),
-    ("--max-offset", "24h", "86401s"),
-    ("--max-drift", "0", "-0.1"),
-    ("--max-drift", "60", "60.1"),
-    ("--tolerance", "10ms", "9ms"),
-    ("--tolerance", "1m", "61s"),
-    ("--min-pairs", "2", "1"),
-    ("--min-angle", "1", "0.9"),
-    ("--min-angle", "90", "90.1"),
+  // The value at one end of the range, some that are beyond it, and why those are refused.
+  (option, inside, outside, message) = each(
+    ("--max-offset", "0s", "-1ms", "has to be a length of time"),
+    ("--max-offset", "24h", "86401s 25h", "must be from 0s to 24h"),
+    ("--max-drift", "0", "-0.1", "must be from 0 to 60"),
+    ("--max-drift", "60", "60.1 61", "must be from 0 to 60"),
+    ("--tolerance", "10ms", "9ms 0s", "must be from 10ms to 1m"),
+    ("--tolerance", "1m", "61s", "must be from 10ms to 1m"),
+    ("--min-pairs", "2", "1", "must be at least 2"),
+    ("--min-angle", "1", "0.9 0", "must be from 1 to 90"),
+    ("--min-angle", "90", "90.1", "must be from 1 to 90"),
   )
 
+  command = "west east {option}{each("=", " ")}"
   with_tool(() => {
     write_meteors([0s, 0s])
-    expect run_command("west east {option}={inside}").exit_code == 0
-    expect run_command("west east {option}={outside}").exit_code == 2
-  })
-}
-
-test "an option that's out of range is refused" with scenarios {
-  option =
-    each("--min-pairs 1", "--max-offset 25h", "--max-drift 61", "--min-angle 0", "--tolerance 0s")
-  with_tool(() => {
-    refusal = run_command("west east {option}")
-    expect refusal.exit_code == 2 and refusal.stderr.contains("must be")
+    expect run_command("{command}{inside}").exit_code == 0
+    for value in outside.words() {
+      refusal = run_command("{command}{value}")
+      expect refusal.exit_code == 2 and refusal.stderr.contains(message)
+    }
   })
 }
 

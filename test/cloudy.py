@@ -1,19 +1,16 @@
 #!/usr/bin/env python3
 """Runs the built program on busy nights with a jump, whose last five hours have only chance pairs."""
-import os
 import re
-import subprocess
 import sys
 
 sys.dont_write_bytecode = True
+from program import run
 from simulator import cloudy_night
 
 
 def check_cloudy_night(seed, shared, lone, *options):
     firsts, seconds = cloudy_night(".", seed, shared, lone)
-    command = [os.environ["PROGRAM"], "mildura.csv", "renmark.csv", *options]
-    report = subprocess.run(command, check=True, capture_output=True, encoding="utf-8",
-                            timeout=60).stdout
+    report = run(*options)
     jumps = re.findall(r"Jump: (\S+) s (\w+), between \S+T(\S+) and \S+T(\S+)", report)
     assert len(jumps) == 1, (seed, report[:600])
 

@@ -2,21 +2,14 @@
 """Runs the built program on simulated nights, and compares its report with the truth."""
 import itertools
 import math
-import os
 import re
-import subprocess
 import sys
 
 sys.dont_write_bytecode = True
+from program import run
 from simulator import night, position, ra_dec, unit
 
 METEOR = re.compile(r"  (\w+) \+ (\w+) at \S+\.\d{3}Z\n    from (\S+) km over (\S+)°S (\S+)°E.*\n    (\S+) km/s")
-
-
-def run(*options):
-    command = [os.environ["PROGRAM"], "mildura.csv", "renmark.csv", *options]
-    return subprocess.run(command, check=True, capture_output=True, encoding="utf-8",
-                          timeout=60).stdout
 
 
 def check_simulator_near(pole, seconds):

@@ -21,13 +21,32 @@ pub type Reason =
   | clock_unknown(partner: Int, gap: Duration)
   | alone
 
+// A streak is given the first of these that applies to it. One that passed every test is a meteor
+// however it looks. Otherwise its own looks say more than whatever the other camera happened to
+// see, and the rest go by how near the two came to being a meteor. A chance pair often looks
+// head-on, but seldom has the same plane.
+table rank(reason: Reason) -> Int {
+  :partner_taken(_) or :partner_named(_) => 1
+  :below_horizon                         => 2
+  :aircraft                              => 3
+  :too_short or :insect                  => 4
+  :mistimed(..)                          => 5
+  :rejected(_, :shallow(_))              => 6
+  :clock_unknown(..)                     => 7
+  :rejected(_, :head_on)                 => 8
+  :rejected(..)                          => 9
+  :alone                                 => 10
+}
+
+// Of two with the same rank, it's the first.
+fn likelier(one: Reason, other: Reason) -> Reason {
+  if rank(other) < rank(one) { other } else { one }
+}
+
 pub data Unpaired { streak: Int, reason: Reason }
 
 // No meteor crosses the sky faster: it's 80 km/s, seen from 60 km.
 const max_meteor_degrees_per_second = 77.0
-
-// Something that could explain a streak. Of several, the one with the lowest rank is given.
-data Clue { rank: Int, reason: Reason }
 
 // Returns this side's item, and then the other's.
 fn Side.own_first(self, first: Int, second: Int) -> (Int, Int) {
@@ -121,7 +140,9 @@ pub fn list(side: Side, station: Station, found: Pairing, tolerance: Duration) -
     if is_paired(side, i, found) { continue }
     errors = if side == :second { found.clock.errors_at_reading(streak.start()) } else { [0s] }
     ups = errors.map(error => earth.turned_east(station.place.up(), -earth.turn_in(error)))
-    unpaired.push(Unpaired { streak: i, reason: likeliest(appearance(streak, ups), clues.get(i)) })
+    clue = clues.get(i) else :alone
+    looks = appearance(streak, ups, clue) else clue
+    unpaired.push(Unpaired { streak: i, reason: likelier(clue, looks) })
   }
 
   unpaired
@@ -135,21 +156,9 @@ fn is_paired(side: Side, streak: Int, found: Pairing) -> Bool {
   found.meteors.any(meteor => side.own_first(meteor.first, meteor.second).0 == streak)
 }
 
-// A streak that passed every test is a meteor however it looks, and one that passed all but the
-// timing is too high and fast for an aircraft. Otherwise its own looks say more than whatever the
-// other camera happened to see.
-fn likeliest(looks: Reason?, clue: Clue?) -> Reason {
-  seen = clue?.reason else :alone
-  match seen {
-    :partner_taken(_) | :partner_named(_) => seen
-    :mistimed(..) | :clock_unknown(..) if looks is some(:aircraft) => seen
-    else => looks else seen
-  }
-}
-
 // Returns none for a streak that looks like a meteor. `ups` has the zenith by each error that the
 // clock may have had.
-fn appearance(streak: Streak, ups: [earth.Vector]) -> Reason? {
+fn appearance(streak: Streak, ups: [earth.Vector], clue: Reason) -> Reason? {
   claim result is none | some(:below_horizon | :aircraft | :insect | :too_short)
 
   if ups.all(up => streak.samples.all(sample => earth.is_below_horizon(sample.direction, up))) {
@@ -158,7 +167,7 @@ fn appearance(streak: Streak, ups: [earth.Vector]) -> Reason? {
 
   duration = streak.duration()
   pace = if duration > 0s { streak.arc_degrees() / duration.float_seconds() } else { 0.0 }
-  if duration >= 10s or (duration >= 3s and pace < 2.0) { return :aircraft }
+  if is_aircraft(duration, pace, clue) { return :aircraft }
   match streak.shape {
     :too_short => :too_short
     :crooked => :insect
@@ -166,13 +175,21 @@ fn appearance(streak: Streak, ups: [earth.Vector]) -> Reason? {
   }
 }
 
-fn clues_by_streak(side: Side, found: Pairing, tolerance: Duration) -> Map<Int, Clue> {
-  claim every streak, clue in result { is_borne_out(clue.reason, side, streak, found, tolerance) }
+// `pace` is in degrees a second. However slow it looks, a streak that only the clock keeps from its
+// partner has a path that's too high and fast for an aircraft.
+fn is_aircraft(duration: Duration, pace: F64, clue: Reason) -> Bool {
+  (duration >= 10s or (duration >= 3s and pace < 2.0))
+    and clue is not :mistimed(..) | :clock_unknown(..)
+}
+
+// A streak's clue is the likeliest reason that the other camera's streaks give for it.
+fn clues_by_streak(side: Side, found: Pairing, tolerance: Duration) -> Map<Int, Reason> {
+  claim every streak, clue in result { is_borne_out(clue, side, streak, found, tolerance) }
   claim every each in found.candidates {
     result.has(if side == :first { each.first } else { each.second })
   }
 
-  var clues = Map<Int, Clue>()
+  var clues = Map<Int, Reason>()
   for candidate in found.candidates {
     (own, partner) = side.own_first(candidate.first, candidate.second)
     keep_best(edit clues, own, clue_from(candidate.verdict, side, partner, found, tolerance))
@@ -180,7 +197,7 @@ fn clues_by_streak(side: Side, found: Pairing, tolerance: Duration) -> Map<Int, 
 
   for vote in unsettled_votes(found).sorted_by(each => each.gap.abs()) {
     (own, partner) = side.own_first(vote.first, vote.second)
-    keep_best(edit clues, own, Clue { rank: 3, reason: :clock_unknown(partner, vote.gap) })
+    keep_best(edit clues, own, :clock_unknown(partner, vote.gap))
   }
 
   clues
@@ -200,38 +217,27 @@ fn unsettled_votes(found: Pairing) -> List<Vote> {
   found.left_out.flat_map(group => group.support)
 }
 
-// The nearer a candidate came to being a meteor, the lower its rank.
 fn clue_from(
   verdict: Verdict,
   side: Side,
   partner: Int,
   found: Pairing,
   tolerance: Duration,
-) -> Clue {
+) -> Reason {
   match verdict {
     :meteor(path) => {
       miss = pairing.timing_miss(path, found.clock)
-      if miss > tolerance { return Clue { rank: 1, reason: :mistimed(partner, miss) } }
+      if miss > tolerance { return :mistimed(partner, miss) }
       is_named = found.meteors.any(
         meteor => meteor.is_by_hand and side.own_first(meteor.first, meteor.second).1 == partner
       )
-      Clue {
-        rank: 0,
-        reason: if is_named { :partner_named(partner) } else { :partner_taken(partner) },
-      }
+      if is_named { :partner_named(partner) } else { :partner_taken(partner) }
     }
-    :rejected(why) => Clue { rank: rank_of(why), reason: :rejected(partner, why) }
+    :rejected(why) => :rejected(partner, why)
   }
 }
 
-// A chance pair often looks head-on, but seldom has the same plane.
-table rank_of(why: Rejection) -> Int {
-  :shallow(_) => 2
-  :head_on    => 4
-  else        => 5
-}
-
-fn keep_best(edit clues: Map<Int, Clue>, streak: Int, clue: Clue) {
+fn keep_best(edit clues: Map<Int, Reason>, streak: Int, clue: Reason) {
   edit best = clues.get_or_insert(streak, clue)
-  if clue.rank < best.rank { best = clue }
+  best = likelier(best, clue)
 }

@@ -204,11 +204,6 @@ pub proof fn rival_is_counted_in_full(fit: Fit, votes: List<Vote>, limits: Limit
 
 pub fn Part.stands_out(self) -> Bool { @fit.support.size > 2 * @rival }
 
-// A busy night has so many stretches that chance pairs sometimes do this well in one of them.
-pub fn Part.barely_stands_out(self) -> Bool {
-  @fit.support.size < 10 and @fit.support.size <= 4 * @rival
-}
-
 // For when only the count matters, so that whichever placing keeps more pairs will do.
 pub fn largest_group(votes: [Vote], limits: Limits) -> Fit {
   band = fullest_band(votes, limits)

@@ -3,23 +3,31 @@ import printf
 import time
 import unicode
 import ./by_hand { Refusal }
-import ./clock { Estimate, Fit, Limits, Part }
+import ./clock { Estimate, Fit, Limits, MaxDrift, Part }
 import ./earth { Place }
 import ./pairing { Meteor, Pairing }
 import ./pieces
 import ./station { Station }
 import ./trajectory { Rejection }
 import ./unpaired { Reason, Unpaired }
+import ./warnings { PartWarnings, Warnings }
 
 pub fn text(first: Station, second: Station, found: Pairing, limits: Limits) -> Text {
   first_unpaired = unpaired.list(:first, first, found, limits.tolerance)
   second_unpaired = unpaired.list(:second, second, found, limits.tolerance)
-  lone_starts = first_unpaired
-    .filter(each => each.reason is :alone)
-    .map(each => first.streaks[each.streak].start())
+  clock_section = match found.clock {
+    :corrected(parts) => {
+      lone_starts = unpaired.lone_starts(first, first_unpaired)
+      due = warnings.about(parts, found.left_out, lone_starts, limits)
+      correction_section(first, second, parts, due)
+    }
+    :too_few(pairs) => too_few_section(pairs, limits)
+    :unclear(pairs, rival) => unclear_section(pairs, rival, limits)
+  }
+
   sections = [
     stations_section(first, second),
-    clock_section(first, second, found.clock, found.left_out, lone_starts, limits),
+    clock_section,
     meteors_section(first, second, found),
     unpaired_section(first, second, first_unpaired, found.clock),
     unpaired_section(second, first, second_unpaired, found.clock),
@@ -38,86 +46,76 @@ fn station_line(station: Station) -> Text {
   "  {safe(station.name)} at {place_text(station.place)}: {count}\n"
 }
 
-const reset_advice =
-  "  If a clock was reset in the night, run the parts before and after separately.\n"
+const no_correction_heading = "Clock: not corrected, so both are taken as they are\n"
 
-const rough_drift_warning =
-  "  The pairs span under 30 minutes, so the drift is rough. Meteors far from them may be missed.\n"
-
-const chance_part_warning = "  This part barely stands out, so it and its meteors may be chance.\n"
-
-// `lone_starts` are the times when the first station's "one camera only" streaks begin.
-fn clock_section(
-  first: Station,
-  second: Station,
-  estimate: Estimate,
-  left_out: [Fit],
-  lone_starts: [Moment],
-  limits: Limits,
-) -> Text {
-  match estimate {
-    :corrected(parts) => correction_text(first, second, parts, left_out, lone_starts, limits)
-    :too_few(pairs) => "Clock: not corrected, so both are taken as they are\n"
-      + "  Independent pairs that agree: {pairs}. A correction needs {limits.min_pairs}.\n"
-      + limits_advice(limits)
-    :unclear(pairs, rival) => "Clock: not corrected, so both are taken as they are\n"
-      + "  Independent pairs that agree: {pairs}. On the next best gap: {rival}.\n"
-      + "  Neither stands out, so they may be chance.\n"
-      + limits_advice(limits)
-      + reset_advice
-  }
+fn too_few_section(pairs: Int, limits: Limits) -> Text {
+  no_correction_heading
+    + "  Independent pairs that agree: {pairs}. A correction needs {limits.min_pairs}.\n"
+    + limits_advice(limits)
 }
 
-fn correction_text(
-  first: Station,
-  second: Station,
-  parts: [Part],
-  left_out: [Fit],
-  lone_starts: [Moment],
-  limits: Limits,
-) -> Text {
+fn unclear_section(pairs: Int, rival: Int, limits: Limits) -> Text {
+  no_correction_heading
+    + counts_line(pairs, rival)
+    + "  Neither stands out, so they may be chance.\n"
+    + limits_advice(limits)
+    + "  If a clock was reset in the night, run the parts before and after separately.\n"
+}
+
+fn correction_section(first: Station, second: Station, parts: [Part], due: Warnings) -> Text {
   count = if parts.size > 1 { ", in {parts.size} parts" } else { "" }
   var section = "Clock: {safe(second.name)} is corrected to match {safe(first.name)}{count}\n"
   for i, part in parts {
     if i > 0 { section.add(jump_line(parts[i - 1].fit, part.fit)) }
-    section.add(part_lines(part, limits))
-    if parts.size > 1 and part.barely_stands_out() { section.add(chance_part_warning) }
+    section.add(part_lines(part, due.by_part[i]))
   }
 
-  for group in left_out { section.add(left_out_line(group)) }
-  section.add(unchecked_lines(parts, lone_starts, limits))
-  if parts.any(part => part.fit.largest_error() >= 60s) { section.add(order_advice(first, second)) }
+  for group in due.left_out { section.add(left_out_line(group)) }
+  if due.unchecked_before is some(from) { section.add(unchecked_line("before", from)) }
+  if due.unchecked_after is some(to) { section.add(unchecked_line("after", to)) }
+  if due.is_error_large { section.add(order_advice(first, second)) }
   section
+}
+
+fn counts_line(pairs: Int, rival: Int) -> Text {
+  "  Independent pairs that agree: {pairs}. On the next best gap: {rival}.\n"
 }
 
 // A clock that's beyond either limit leaves too few pairs on a quiet night, and only chance ones on
 // a busy night.
 fn limits_advice(limits: Limits) -> Text {
   "  If the clocks may be over {limits.max_offset} apart, raise --max-offset.\n"
-    + drift_advice(limits)
+    + drift_advice(limits.max_drift)
 }
 
-fn drift_advice(limits: Limits) -> Text {
-  "  If the drift may be over {limits.max_drift} s an hour, raise --max-drift.\n"
+fn drift_advice(max_drift: MaxDrift) -> Text {
+  "  If the drift may be over {max_drift} s an hour, raise --max-drift.\n"
 }
 
-// Time gaps can't tell which clock is off, and trusting the wrong one turns every sight line.
+fn rough_drift_warning() -> Text {
+  "  The pairs span under {warnings.min_span_for_drift.seconds() / 60} minutes, "
+    + "so the drift is rough. Meteors far from them may be missed.\n"
+}
+
+const chance_part_warning = "  This part barely stands out, so it and its meteors may be chance.\n"
+
 fn order_advice(first: Station, second: Station) -> Text {
   "  If it's {safe(first.name)}'s clock that's off, name {safe(second.name)} first. "
     + "The paths depend on it.\n"
 }
 
 // Gives the error at the first and last pairs, since it's only measured between them.
-fn part_lines(part: Part, limits: Limits) -> Text {
+fn part_lines(part: Part, due: PartWarnings) -> Text {
   fit = part.fit
   from = fit.start()
   to = fit.end()
   "  {error_text(fit.line.at(from))} at {time.format_ms(from)}\n"
     + "  {error_text(fit.line.at(to))} at {time.format_ms(to)}\n"
     + "  Drift: {signed(fit.line.drift * 3600.0, 2)} s an hour\n"
-    + (if to - from < 30m { rough_drift_warning } else { "" })
-    + (if fit.is_at_drift_limit(limits) { drift_advice(limits) } else { "" })
-    + "  Independent pairs that agree: {fit.support.size}. On the next best gap: {part.rival}.\n"
+    + (if due.is_drift_rough { rough_drift_warning() } else { "" })
+    + (if due.drift_limit_reached is some(max_drift) { drift_advice(max_drift) } else { "" })
+    + counts_line(fit.support.size, part.rival)
+    + (if due.may_be_chance { chance_part_warning } else { "" })
 }
 
 fn jump_line(before: Fit, after: Fit) -> Text {
@@ -129,16 +127,6 @@ fn jump_line(before: Fit, after: Fit) -> Text {
 fn left_out_line(group: Fit) -> Text {
   "  The clock may have jumped: {group.support.size} pairs from {time.format_ms(group.start())} "
     + "to {time.format_ms(group.end())} agree on another gap, and are left out.\n"
-}
-
-// A jump to or from beyond `max_offset` leaves no pairs to show it, but only lone streaks.
-fn unchecked_lines(parts: [Part], lone_starts: [Moment], limits: Limits) -> Text {
-  from = parts[0].fit.start()
-  to = parts[parts.size - 1].fit.end()
-  early = lone_starts.count(start => from - start > 1h)
-  late = lone_starts.count(start => start - to > 1h)
-  (if early >= limits.min_pairs { unchecked_line("before", from) } else { "" })
-    + (if late >= limits.min_pairs { unchecked_line("after", to) } else { "" })
 }
 
 fn unchecked_line(side: Str, pair_time: Moment) -> Text {

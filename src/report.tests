@@ -38,13 +38,11 @@ test "each reason has its own words, and names the right partner" {
 }
 
 fn section_of(parts: List<Part>, left_out: [Fit] = [], lone_starts: [Moment] = []) -> Text {
-  clock_section(
+  correction_section(
     Station { name: "West", place: sky.west, streaks: [] },
     Station { name: "East", place: east, streaks: [] },
-    :corrected(parts),
-    left_out,
-    lone_starts,
-    sky.usual,
+    parts,
+    warnings.about(parts, left_out, lone_starts, sky.usual),
   )
 }
 

@@ -148,6 +148,11 @@ pub fn list(side: Side, station: Station, found: Pairing, tolerance: Duration) -
   unpaired
 }
 
+// The times when a station's "one camera only" streaks begin.
+pub fn lone_starts(station: Station, unpaired: [Unpaired]) -> List<Moment> {
+  unpaired.filter(each => each.reason is :alone).map(each => station.streaks[each.streak].start())
+}
+
 fn is_paired(side: Side, streak: Int, found: Pairing) -> Bool {
   claim result == any meteor in found.meteors {
     streak == if side == :first { meteor.first } else { meteor.second }

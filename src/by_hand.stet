@@ -26,12 +26,8 @@ pub fn meteors(
 ) -> List<Meteor> {
   claim if succeeds { pairing.share_no_streak(result) }
   claim if succeeds {
-    every meteor in result { meteor.path.plane_angle >= cameras.min_angle }
-  }
-
-  claim if succeeds {
     every meteor in result {
-      meteor.is_by_hand and pairing.has_own_path(meteor, cameras, first.streaks, second.streaks)
+      meteor.is_by_hand and pairing.has_trusted_path(meteor, cameras, first.streaks, second.streaks)
     }
   }
 

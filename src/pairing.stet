@@ -23,6 +23,9 @@ pub type Pairing {
   pub readonly left_out: List<Fit>,
 }
   claim share_no_streak(@meteors)
+  claim every group in @left_out {
+    every vote in group.support { @votes.has(vote) and is_spare(vote, @meteors) }
+  }
 
 // A wrong correction invents meteors, so a vote needs closer speeds than a pair does. Few true
 // pairs are lost by it, and half of the chance ones.
@@ -36,8 +39,13 @@ pub spec fn share_no_streak(meteors: [Meteor]) -> Bool {
   }
 }
 
-// The path is the one that geometry gives for the pair's own two streaks.
-pub spec fn has_own_path(
+spec fn is_among(meteor: Meteor, meteors: [Meteor]) -> Bool {
+  any each in meteors { identical(each, meteor) }
+}
+
+// The path is the one that geometry gives for the pair's own two streaks, whose planes cross at no
+// less than the least angle.
+pub spec fn has_trusted_path(
   meteor: Meteor,
   cameras: Cameras,
   firsts: [Streak],
@@ -45,18 +53,29 @@ pub spec fn has_own_path(
 ) -> Bool {
   first = firsts.get(meteor.first) else return false
   second = seconds.get(meteor.second) else return false
-  if meteor.is_by_hand {
-    solve_at_any_gap(cameras, first, second) is :meteor(path) and identical(path, meteor.path)
-  } else {
-    solve(cameras, first, second) is :meteor(path) and identical(path, meteor.path)
-  }
+  meteor.path.plane_angle >= cameras.min_angle
+    and if meteor.is_by_hand {
+      solve_at_any_gap(cameras, first, second) is :meteor(path) and identical(path, meteor.path)
+    } else {
+      solve(cameras, first, second) is :meteor(path) and identical(path, meteor.path)
+    }
 }
 
-// The vote has this path's time and gap, and the path is good enough to vote.
-spec fn is_vote_of(vote: Vote, path: Trajectory, max_offset: Duration) -> Bool {
-  vote.time == path.start
+// The vote is for two real streaks that pass the geometry, well enough to vote, and it has their
+// path's time and gap.
+spec fn is_sound(
+  vote: Vote,
+  cameras: Cameras,
+  firsts: [Streak],
+  seconds: [Streak],
+  limits: Limits,
+) -> Bool {
+  0 <= vote.first < firsts.size
+    and 0 <= vote.second < seconds.size
+    and solve(cameras, firsts[vote.first], seconds[vote.second]) is :meteor(path)
+    and vote.time == path.start
     and vote.gap == path.gap
-    and -max_offset <= path.gap <= max_offset
+    and -limits.max_offset <= path.gap <= limits.max_offset
     and path.speed_mismatch <= 0.1
 }
 
@@ -79,21 +98,13 @@ pub fn pair(
   named: [Meteor] = [],
 ) -> Pairing {
   proved require share_no_streak(named)
-  proved require every meteor in named { meteor.path.plane_angle >= cameras.min_angle }
   proved require every meteor in named {
-    meteor.is_by_hand and has_own_path(meteor, cameras, firsts, seconds)
+    meteor.is_by_hand and has_trusted_path(meteor, cameras, firsts, seconds)
   }
 
   // Every named pair is listed, and no other is marked as made by hand.
-  claim every each in named {
-    any meteor in result.meteors { identical(each, meteor) }
-  }
-
-  claim every meteor in result.meteors {
-    if meteor.is_by_hand {
-      any each in named { identical(each, meteor) }
-    }
-  }
+  claim every meteor in named { is_among(meteor, result.meteors) }
+  claim every meteor in result.meteors { not meteor.is_by_hand or is_among(meteor, named) }
 
   // The named pairs have no say in the correction.
   claim identical(
@@ -101,8 +112,7 @@ pub fn pair(
     jumps.follow(gather_votes(cameras, firsts, seconds, limits), limits),
   )
 
-  claim every meteor in result.meteors { has_own_path(meteor, cameras, firsts, seconds) }
-  claim every meteor in result.meteors { meteor.path.plane_angle >= cameras.min_angle }
+  claim every meteor in result.meteors { has_trusted_path(meteor, cameras, firsts, seconds) }
 
   // Only a pair that's marked as made by hand may disagree with the clock.
   claim every meteor in result.meteors {
@@ -125,39 +135,11 @@ pub fn pair(
     }
   }
 
-  claim if result.clock is :corrected(parts) {
-    every part in parts {
-      part.fit.support.size >= limits.min_pairs and clock.are_independent(part.fit.support)
-    }
-  }
-
+  // Each part has enough independent votes that agree with its line, and all of those are sound.
   claim if result.clock is :corrected(parts) { jumps.qualifies(parts, result.votes, limits) }
+  claim every vote in result.votes { is_sound(vote, cameras, firsts, seconds, limits) }
 
-  // Each pair behind a part is two real streaks that pass the geometry, and agrees with its line.
-  claim if result.clock is :corrected(parts) {
-    every part in parts {
-      every vote in part.fit.support {
-        0 <= vote.first < firsts.size
-          and 0 <= vote.second < seconds.size
-          and solve(cameras, firsts[vote.first], seconds[vote.second]) is :meteor(path)
-          and is_vote_of(vote, path, limits.max_offset)
-          and (vote.gap - part.fit.line.at(vote.time)).abs() <= limits.tolerance
-      }
-    }
-  }
-
-  // The reasons for unpaired streaks are drawn from these two lists, and rest on these claims.
-  claim every vote in result.votes {
-    0 <= vote.first < firsts.size
-      and 0 <= vote.second < seconds.size
-      and solve(cameras, firsts[vote.first], seconds[vote.second]) is :meteor(path)
-      and is_vote_of(vote, path, limits.max_offset)
-  }
-
-  claim every group in result.left_out {
-    every vote in group.support { result.votes.has(vote) and is_spare(vote, result.meteors) }
-  }
-
+  // The reasons for unpaired streaks are drawn from the votes and from these.
   claim identical(
     result.candidates,
     gather_candidates(cameras, firsts, seconds, result.clock, limits.tolerance),
@@ -208,14 +190,11 @@ fn gather_votes(
   seconds: [Streak],
   limits: Limits,
 ) -> List<Vote> {
-  claim every vote in result {
-    0 <= vote.first < firsts.size
-      and 0 <= vote.second < seconds.size
-      and solve(cameras, firsts[vote.first], seconds[vote.second]) is :meteor(path)
-      and is_vote_of(vote, path, limits.max_offset)
-  }
+  claim every vote in result { is_sound(vote, cameras, firsts, seconds, limits) }
 
-  // A pair that can't vote may still be listed, and so join two pieces that can.
+  // A pair that can't vote may still be listed, and so join two pieces that can. Their gaps are
+  // within `max_offset`, the line is within a tolerance of theirs, and a listed pair is within a
+  // tolerance of the line. So two tolerances further is far enough to look.
   pairs = possible_pairs(cameras, firsts, seconds, limits.max_offset + limits.tolerance * 2)
   numbers = pieces.meteor_numbers(pairs.map(each => each.path), limits)
   var votes = List<Vote>()
@@ -236,7 +215,7 @@ fn possible_pairs(
   slack: Duration,
 ) -> List<Meteor> {
   claim every each in result {
-    not each.is_by_hand and has_own_path(each, cameras, firsts, seconds)
+    not each.is_by_hand and has_trusted_path(each, cameras, firsts, seconds)
   }
 
   var pairs = List<Meteor>()
@@ -348,9 +327,7 @@ fn ranked(candidates: [Candidate], estimate: Estimate, tolerance: Duration) -> L
 // Gives each streak to the first meteor that asks for it.
 fn one_to_one(proposed: [Meteor]) -> List<Meteor> {
   claim share_no_streak(result)
-  claim every meteor in result {
-    any each in proposed { identical(each, meteor) }
-  }
+  claim every meteor in result { is_among(meteor, proposed) }
 
   // A pair is only dropped if one of its streaks went to another.
   claim every each in proposed {
@@ -362,7 +339,7 @@ fn one_to_one(proposed: [Meteor]) -> List<Meteor> {
     if every i in 0..j {
       proposed[i].first != proposed[j].first and proposed[i].second != proposed[j].second
     } {
-      any meteor in result { identical(proposed[j], meteor) }
+      is_among(proposed[j], result)
     }
   }
 

@@ -1,6 +1,6 @@
 // Works out the pairs that the operator named with --pair. Naming a pair stands in for the clock,
 // but not for the geometry.
-import ./pairing { Meteor }
+import ./pairing { Pair }
 import ./station { Station }
 import ./streak { Streak }
 import ./trajectory { Cameras, Rejection, Trajectory, solve_at_any_gap }
@@ -14,37 +14,32 @@ pub type Refusal =
   | two_partners(streak: Text, station: Text)
   | rejected(streak: Text, partner: Text, why: Rejection)
 
-spec fn is_name_of(name: PairName, meteor: Meteor, first: Station, second: Station) -> Bool {
-  positions(name, first, second) returns (i, j) and meteor.first == i and meteor.second == j
+spec fn is_name_of(name: PairName, pair: Pair, first: Station, second: Station) -> Bool {
+  positions(name, first, second) returns (i, j) and pair.first == i and pair.second == j
 }
 
-pub fn meteors(
-  cameras: Cameras,
-  first: Station,
-  second: Station,
-  names: [PairName],
-) -> List<Meteor> {
+pub fn pairs(cameras: Cameras, first: Station, second: Station, names: [PairName]) -> List<Pair> {
   claim if succeeds { pairing.share_no_streak(result) }
   claim if succeeds {
-    every meteor in result {
-      meteor.is_by_hand and pairing.has_trusted_path(meteor, cameras, first.streaks, second.streaks)
+    every pair in result {
+      pair.is_by_hand and pairing.has_trusted_path(pair, cameras, first.streaks, second.streaks)
     }
   }
 
   // No name is passed over in silence, and no pair is made up.
   claim if succeeds {
     every name in names {
-      any meteor in result { is_name_of(name, meteor, first, second) }
+      any pair in result { is_name_of(name, pair, first, second) }
     }
   }
 
   claim if succeeds {
-    every meteor in result {
-      any name in names { is_name_of(name, meteor, first, second) }
+    every pair in result {
+      any name in names { is_name_of(name, pair, first, second) }
     }
   }
 
-  var named = List<Meteor>()
+  var named = List<Pair>()
   for name in names {
     (i, j) = positions(name, first, second)
     if named.any(other => other.first == i and other.second == j) { continue }
@@ -57,7 +52,7 @@ pub fn meteors(
     }
 
     path = path_of(cameras, first.streaks[i], second.streaks[j])
-    named.push(Meteor { first: i, second: j, path, is_by_hand: true })
+    named.push(Pair { first: i, second: j, path, is_by_hand: true })
   }
 
   named

@@ -48,11 +48,11 @@ fn run(options: Options) {
     min_pairs: options.min_pairs,
   }
 
-  named = by_hand.meteors(cameras, first, second, options.pair) catch refusal {
+  named = by_hand.pairs(cameras, first, second, options.pair) catch refusal {
     fail Failure { exit_code: 2, message: "--pair: {report.refusal_text(refusal)}" }
   }
 
-  found = pairing.pair(cameras, first.streaks, second.streaks, limits, named)
+  found = pairing.pair_streaks(cameras, first.streaks, second.streaks, limits, named)
   io.with_stdout(print => print(report.text(first, second, found, limits))) catch e {
     fail Failure { exit_code: 3, message: "the report is incomplete: {e.text()}" }
   }

@@ -9,55 +9,57 @@ import ./trajectory { Cameras, Trajectory, Verdict, solve, solve_at_any_gap }
 // Two streaks that were seen together by the corrected clock, and what geometry says of them.
 pub data Candidate { first: Size, second: Size, verdict: Verdict }
 
-// A pair of streaks and their path. A meteor that was recorded in pieces has one for each.
-pub data Meteor { first: Size, second: Size, path: Trajectory, is_by_hand: Bool = false }
+// Two streaks that pass the geometry, and their path. It's only a possible pair until a Pairing
+// lists it. A meteor that was recorded in pieces has one for each.
+pub data Pair { first: Size, second: Size, path: Trajectory, is_by_hand: Bool = false }
 
-// The meteors are in the order of their first streaks. The votes and the candidates are kept to
-// explain the streaks that are left over. Only `pair` makes one, so its claims reach the report.
+// The pairs are in the order of their first streaks. The votes and the candidates are kept to
+// explain the streaks that are left over. Only `pair_streaks` makes one, so its claims reach the
+// report.
 pub type Pairing {
   pub readonly votes: List<Vote>,
   pub readonly clock: Estimate,
   pub readonly candidates: List<Candidate>,
-  pub readonly meteors: List<Meteor>,
+  pub readonly pairs: List<Pair>,
   // Groups of unpaired streaks that agree on another gap, in stretches too thin to correct.
   pub readonly left_out: List<Fit>,
 }
-  claim share_no_streak(@meteors)
+  claim share_no_streak(@pairs)
   claim every group in @left_out {
-    every vote in group.support { @votes.has(vote) and is_spare(vote, @meteors) }
+    every vote in group.support { @votes.has(vote) and is_spare(vote, @pairs) }
   }
 
 // A wrong correction invents meteors, so a vote needs closer speeds than a pair does. Few true
 // pairs are lost by it, and half of the chance ones.
 const max_vote_speed_mismatch = 0.1
 
-pub spec fn share_no_streak(meteors: [Meteor]) -> Bool {
-  every j in 0..meteors.size {
+pub spec fn share_no_streak(pairs: [Pair]) -> Bool {
+  every j in 0..pairs.size {
     every i in 0..j {
-      meteors[i].first != meteors[j].first and meteors[i].second != meteors[j].second
+      pairs[i].first != pairs[j].first and pairs[i].second != pairs[j].second
     }
   }
 }
 
-spec fn is_among(meteor: Meteor, meteors: [Meteor]) -> Bool {
-  any each in meteors { identical(each, meteor) }
+spec fn is_among(pair: Pair, pairs: [Pair]) -> Bool {
+  any each in pairs { identical(each, pair) }
 }
 
 // The path is the one that geometry gives for the pair's own two streaks, whose planes cross at no
 // less than the least angle.
 pub spec fn has_trusted_path(
-  meteor: Meteor,
+  pair: Pair,
   cameras: Cameras,
   firsts: [Streak],
   seconds: [Streak],
 ) -> Bool {
-  first = firsts.get(meteor.first) else return false
-  second = seconds.get(meteor.second) else return false
-  meteor.path.plane_angle >= cameras.min_angle
-    and if meteor.is_by_hand {
-      solve_at_any_gap(cameras, first, second) is :meteor(path) and identical(path, meteor.path)
+  first = firsts.get(pair.first) else return false
+  second = seconds.get(pair.second) else return false
+  pair.path.plane_angle >= cameras.min_angle
+    and if pair.is_by_hand {
+      solve_at_any_gap(cameras, first, second) is :meteor(path) and identical(path, pair.path)
     } else {
-      solve(cameras, first, second) is :meteor(path) and identical(path, meteor.path)
+      solve(cameras, first, second) is :meteor(path) and identical(path, pair.path)
     }
 }
 
@@ -90,21 +92,21 @@ spec fn is_timed_in_reach(path: Trajectory, estimate: Estimate, tolerance: Durat
 }
 
 // The `named` pairs get their streaks first, whatever the clock says.
-pub fn pair(
+pub fn pair_streaks(
   cameras: Cameras,
   firsts: [Streak],
   seconds: [Streak],
   limits: Limits,
-  named: [Meteor] = [],
+  named: [Pair] = [],
 ) -> Pairing {
   proved require share_no_streak(named)
-  proved require every meteor in named {
-    meteor.is_by_hand and has_trusted_path(meteor, cameras, firsts, seconds)
+  proved require every pair in named {
+    pair.is_by_hand and has_trusted_path(pair, cameras, firsts, seconds)
   }
 
   // Every named pair is listed, and no other is marked as made by hand.
-  claim every meteor in named { is_among(meteor, result.meteors) }
-  claim every meteor in result.meteors { not meteor.is_by_hand or is_among(meteor, named) }
+  claim every pair in named { is_among(pair, result.pairs) }
+  claim every pair in result.pairs { not pair.is_by_hand or is_among(pair, named) }
 
   // The named pairs have no say in the correction.
   claim identical(
@@ -112,16 +114,16 @@ pub fn pair(
     jumps.follow(gather_votes(cameras, firsts, seconds, limits), limits),
   )
 
-  claim every meteor in result.meteors { has_trusted_path(meteor, cameras, firsts, seconds) }
+  claim every pair in result.pairs { has_trusted_path(pair, cameras, firsts, seconds) }
 
   // Only a pair that's marked as made by hand may disagree with the clock.
-  claim every meteor in result.meteors {
-    meteor.is_by_hand or timing_miss(meteor.path, result.clock) <= limits.tolerance
+  claim every pair in result.pairs {
+    pair.is_by_hand or timing_miss(pair.path, result.clock) <= limits.tolerance
   }
 
   // No pair is made by a part's line outside that part's reach.
-  claim every meteor in result.meteors {
-    meteor.is_by_hand or is_timed_in_reach(meteor.path, result.clock, limits.tolerance)
+  claim every pair in result.pairs {
+    pair.is_by_hand or is_timed_in_reach(pair.path, result.clock, limits.tolerance)
   }
 
   // Two streaks that pass every test are never both left unpaired.
@@ -130,7 +132,7 @@ pub fn pair(
       if are_together_by(result.clock, firsts[i], seconds[j], limits.tolerance)
           and solve(cameras, firsts[i], seconds[j]) returns :meteor(path)
           and timing_miss(path, result.clock) <= limits.tolerance {
-        any meteor in result.meteors { meteor.first == i or meteor.second == j }
+        any pair in result.pairs { pair.first == i or pair.second == j }
       }
     }
   }
@@ -148,21 +150,21 @@ pub fn pair(
   votes = gather_votes(cameras, firsts, seconds, limits)
   estimate = jumps.follow(votes, limits)
   candidates = gather_candidates(cameras, firsts, seconds, estimate, limits.tolerance)
-  meteors = one_to_one(named + ranked(candidates, estimate, limits.tolerance))
-  left_out = thin.groups(estimate, spare_votes(votes, meteors), limits)
-  Pairing { votes, clock: estimate, candidates, meteors, left_out }
+  pairs = one_to_one(named + ranked(candidates, estimate, limits.tolerance))
+  left_out = thin.groups(estimate, spare_votes(votes, pairs), limits)
+  Pairing { votes, clock: estimate, candidates, pairs, left_out }
 }
 
-spec fn is_spare(vote: Vote, meteors: [Meteor]) -> Bool {
-  every meteor in meteors { meteor.first != vote.first and meteor.second != vote.second }
+spec fn is_spare(vote: Vote, pairs: [Pair]) -> Bool {
+  every pair in pairs { pair.first != vote.first and pair.second != vote.second }
 }
 
 // The votes whose streaks are both unpaired.
-fn spare_votes(votes: [Vote], meteors: [Meteor]) -> List<Vote> {
-  claim every vote in result { votes.has(vote) and is_spare(vote, meteors) }
+fn spare_votes(votes: [Vote], pairs: [Pair]) -> List<Vote> {
+  claim every vote in result { votes.has(vote) and is_spare(vote, pairs) }
 
-  firsts = Set.of(meteors.map(meteor => Int(meteor.first)))
-  seconds = Set.of(meteors.map(meteor => Int(meteor.second)))
+  firsts = Set.of(pairs.map(pair => Int(pair.first)))
+  seconds = Set.of(pairs.map(pair => Int(pair.second)))
   votes.filter(vote => not firsts.has(vote.first) and not seconds.has(vote.second))
 }
 
@@ -192,13 +194,13 @@ fn gather_votes(
 ) -> List<Vote> {
   claim every vote in result { is_sound(vote, cameras, firsts, seconds, limits) }
 
-  // A pair that can't vote may still be listed, and so join two pieces that can. Their gaps are
-  // within `max_offset`, the line is within a tolerance of theirs, and a listed pair is within a
+  // A pair that can't vote may still be listed, and so join two pieces that can. A vote's gap is
+  // within `max_offset`, the line is within a tolerance of that, and a listed pair is within a
   // tolerance of the line. So two tolerances further is far enough to look.
   pairs = possible_pairs(cameras, firsts, seconds, limits.max_offset + limits.tolerance * 2)
   numbers = pieces.meteor_numbers(pairs.map(each => each.path), limits)
   var votes = List<Vote>()
-  for i, Meteor { first, second, path, .. } in pairs {
+  for i, Pair { first, second, path, .. } in pairs {
     if path.gap.abs() <= limits.max_offset and path.speed_mismatch <= max_vote_speed_mismatch {
       votes.push(Vote { first, second, meteor: numbers[i], time: path.start, gap: path.gap })
     }
@@ -213,17 +215,17 @@ fn possible_pairs(
   firsts: [Streak],
   seconds: [Streak],
   slack: Duration,
-) -> List<Meteor> {
+) -> List<Pair> {
   claim every each in result {
     not each.is_by_hand and has_trusted_path(each, cameras, firsts, seconds)
   }
 
-  var pairs = List<Meteor>()
+  var pairs = List<Pair>()
   for i, first in firsts {
     for j, second in seconds {
       if not are_together(first, second, 0s, slack) { continue }
       :meteor(path) = solve(cameras, first, second) else continue
-      pairs.push(Meteor { first: i, second: j, path })
+      pairs.push(Pair { first: i, second: j, path })
     }
   }
 
@@ -286,52 +288,52 @@ pub fn timing_miss(path: Trajectory, estimate: Estimate) -> Duration {
 }
 
 // The candidates that pass every test, with the closest agreement in timing and speed first.
-fn ranked(candidates: [Candidate], estimate: Estimate, tolerance: Duration) -> List<Meteor> {
-  claim every meteor in result {
-    timing_miss(meteor.path, estimate) <= tolerance and any each in candidates {
-      each.first == meteor.first
-        and each.second == meteor.second
+fn ranked(candidates: [Candidate], estimate: Estimate, tolerance: Duration) -> List<Pair> {
+  claim every pair in result {
+    timing_miss(pair.path, estimate) <= tolerance and any each in candidates {
+      each.first == pair.first
+        and each.second == pair.second
         and each.verdict is :meteor(path)
-        and identical(path, meteor.path)
+        and identical(path, pair.path)
     }
   }
 
   claim every each in candidates {
     if each.verdict is :meteor(path) and timing_miss(path, estimate) <= tolerance {
-      any meteor in result { meteor.first == each.first and meteor.second == each.second }
+      any pair in result { pair.first == each.first and pair.second == each.second }
     }
   }
 
-  claim every meteor in result { is_timed_in_reach(meteor.path, estimate, tolerance) }
-  claim every meteor in result { not meteor.is_by_hand }
+  claim every pair in result { is_timed_in_reach(pair.path, estimate, tolerance) }
+  claim every pair in result { not pair.is_by_hand }
 
-  var passed = List<Meteor>()
+  var passed = List<Pair>()
   for at, candidate in candidates {
     invariant every each in candidates[..at] {
       if each.verdict is :meteor(path) and timing_miss(path, estimate) <= tolerance {
-        any meteor in passed { meteor.first == each.first and meteor.second == each.second }
+        any pair in passed { pair.first == each.first and pair.second == each.second }
       }
     }
 
     if candidate.verdict is :meteor(path) and timing_miss(path, estimate) <= tolerance {
-      passed.push(Meteor { first: candidate.first, second: candidate.second, path })
+      passed.push(Pair { first: candidate.first, second: candidate.second, path })
     }
   }
 
-  passed.sorted_by(meteor => {
-    timing_miss(meteor.path, estimate).float_seconds() / tolerance.float_seconds()
-      + meteor.path.speed_mismatch / trajectory.max_speed_mismatch
+  passed.sorted_by(pair => {
+    timing_miss(pair.path, estimate).float_seconds() / tolerance.float_seconds()
+      + pair.path.speed_mismatch / trajectory.max_speed_mismatch
   })
 }
 
-// Gives each streak to the first meteor that asks for it.
-fn one_to_one(proposed: [Meteor]) -> List<Meteor> {
+// Gives each streak to the first pair that asks for it.
+fn one_to_one(proposed: [Pair]) -> List<Pair> {
   claim share_no_streak(result)
-  claim every meteor in result { is_among(meteor, proposed) }
+  claim every pair in result { is_among(pair, proposed) }
 
   // A pair is only dropped if one of its streaks went to another.
   claim every each in proposed {
-    any meteor in result { meteor.first == each.first or meteor.second == each.second }
+    any pair in result { pair.first == each.first or pair.second == each.second }
   }
 
   // A pair is kept if none before it asks for either of its streaks.
@@ -343,10 +345,10 @@ fn one_to_one(proposed: [Meteor]) -> List<Meteor> {
     }
   }
 
-  var kept = List<Meteor>()
-  for meteor in proposed {
-    if kept.any(other => other.first == meteor.first or other.second == meteor.second) { continue }
-    kept.insert(kept.partition_point(other => other.first < meteor.first), meteor)
+  var kept = List<Pair>()
+  for pair in proposed {
+    if kept.any(other => other.first == pair.first or other.second == pair.second) { continue }
+    kept.insert(kept.partition_point(other => other.first < pair.first), pair)
   }
 
   kept

@@ -2,11 +2,11 @@ import ./pieces
 import ./sky { Flight, cameras, dusk, east, place, usual, west }
 
 fn pairing_of(firsts: [Streak], seconds: [Streak]) -> Pairing {
-  pair(cameras, firsts, seconds, usual)
+  pair_streaks(cameras, firsts, seconds, usual)
 }
 
 fn pairs_of(firsts: [Streak], seconds: [Streak]) -> List<(Int, Int)> {
-  pairing_of(firsts, seconds).meteors.map(meteor => (Int(meteor.first), Int(meteor.second)))
+  pairing_of(firsts, seconds).pairs.map(pair => (Int(pair.first), Int(pair.second)))
 }
 
 fn hourly(count: Int) -> List<Flight> {
@@ -36,7 +36,7 @@ test "an error beyond the largest offset isn't looked for" {
   firsts = flights.map(flight => flight.seen(west))
   seconds = flights.map(flight => flight.seen(east, 20m))
   expect pairing_of(firsts, seconds).clock == :too_few(0)
-  expect pair(cameras, firsts, seconds, Limits { ..usual, max_offset: 21m }).meteors.size == 3
+  expect pair_streaks(cameras, firsts, seconds, Limits { ..usual, max_offset: 21m }).pairs.size == 3
 }
 
 test "a gap votes only if it's within the largest offset, even if the streaks overlap" {
@@ -44,9 +44,9 @@ test "a gap votes only if it's within the largest offset, even if the streaks ov
   sign = each(1, -1)
   firsts = hourly(3).map(flight => flight.seen(west))
   within = pairing_of(firsts, hourly(3).map(flight => flight.seen(east, (10m - 10ms) * sign)))
-  expect within.clock is :corrected(..) and within.meteors.size == 3
+  expect within.clock is :corrected(..) and within.pairs.size == 3
   beyond = pairing_of(firsts, hourly(3).map(flight => flight.seen(east, (10m + 10ms) * sign)))
-  expect beyond.votes.is_empty() and beyond.meteors.is_empty()
+  expect beyond.votes.is_empty() and beyond.pairs.is_empty()
 }
 
 test "a vote has its own streaks, its time by the first clock, and its gap" {
@@ -70,7 +70,7 @@ test "one meteor that's recorded many times doesn't correct the clock" {
     flights.map(flight => flight.seen(east, 42s)),
   )
 
-  expect found.clock == :too_few(1) and found.meteors.is_empty()
+  expect found.clock == :too_few(1) and found.pairs.is_empty()
 }
 
 // How the eastern camera recorded a piece. Only a plain one votes for the night's gap, but all that
@@ -109,14 +109,14 @@ test "a part has one pair for each listed meteor that votes, whatever pieces it'
   }
 
   limits = Limits { ..usual, max_offset: 42100ms, max_drift: 0.0, min_pairs: 9 }
-  found = pair(cameras, firsts, seconds, limits)
+  found = pair_streaks(cameras, firsts, seconds, limits)
   :corrected([part]) = found.clock else panic("nine meteors correct the clock")
-  first_pieces = pieces.first_pieces(found.meteors.map(meteor => meteor.path))
+  first_pieces = pieces.first_pieces(found.pairs.map(pair => pair.path))
   var voters = List<Size>(), counted = List<Size>()
-  for i, meteor in found.meteors {
+  for i, pair in found.pairs {
     whole = first_pieces[i] else i
-    if found.votes.any(vote => vote.first == meteor.first) { voters.push_unique(whole) }
-    if part.fit.support.any(vote => vote.first == meteor.first) { counted.push(whole) }
+    if found.votes.any(vote => vote.first == pair.first) { voters.push_unique(whole) }
+    if part.fit.support.any(vote => vote.first == pair.first) { counted.push(whole) }
   }
 
   expect counted == voters
@@ -130,7 +130,7 @@ test "a gap that recurs without geometry to back it corrects nothing and pairs n
     flights.map(flight => Flight { ..flight, speed_km_s: 60.0 }.seen(east, gap)),
   )
 
-  expect found.clock == :too_few(0) and found.meteors.is_empty()
+  expect found.clock == :too_few(0) and found.pairs.is_empty()
 }
 
 test "speeds that only roughly agree make a pair, but don't vote on the clock" {
@@ -140,7 +140,7 @@ test "speeds that only roughly agree make a pair, but don't vote on the clock" {
     flights.map(flight => Flight { ..flight, speed_km_s: 41.0 }.seen(east)),
   )
 
-  expect found.clock == :too_few(0) and found.meteors.size == 4
+  expect found.clock == :too_few(0) and found.pairs.size == 4
 }
 
 test "of two streaks that would fit, the closer gets the meteor" {
@@ -236,11 +236,11 @@ test "a streak at a time that the clock showed twice is in just one meteor" {
 fn pairing_by_hand(firsts: [Streak], seconds: [Streak], first: Size, second: Size) -> Pairing {
   :meteor(path) =
     solve_at_any_gap(cameras, firsts[first], seconds[second]) else panic("they have a path")
-  pair(cameras, firsts, seconds, usual, [Meteor { first, second, path, is_by_hand: true }])
+  pair_streaks(cameras, firsts, seconds, usual, [Pair { first, second, path, is_by_hand: true }])
 }
 
 fn Pairing.marked_pairs(self) -> List<(Int, Int, Bool)> {
-  @meteors.map(meteor => (Int(meteor.first), Int(meteor.second), meteor.is_by_hand))
+  @pairs.map(pair => (Int(pair.first), Int(pair.second), pair.is_by_hand))
 }
 
 test "a named pair takes its usual place, whether or not the clock would have paired it" {

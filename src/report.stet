@@ -5,7 +5,7 @@ import unicode
 import ./by_hand { Refusal }
 import ./clock { Estimate, Fit, Limits, MaxDrift, Part }
 import ./earth { Place }
-import ./pairing { Meteor, Pairing }
+import ./pairing { Pair, Pairing }
 import ./pieces
 import ./station { Station }
 import ./trajectory { Rejection }
@@ -139,21 +139,21 @@ fn error_text(error: Duration) -> Text {
 }
 
 fn meteors_section(first: Station, second: Station, found: Pairing) -> Text {
-  first_pieces = pieces.first_pieces(found.meteors.map(meteor => meteor.path))
+  first_pieces = pieces.first_pieces(found.pairs.map(pair => pair.path))
   var section = "Shared meteors: {first_pieces.count(each => each is none)}\n"
-  if found.clock is not :corrected(..) and not found.meteors.is_empty() {
+  if found.clock is not :corrected(..) and not found.pairs.is_empty() {
     section.add("  The clocks are unchecked, so any of these may be a chance pair.\n")
   }
 
-  for i, meteor in found.meteors {
-    path = meteor.path
-    section.add("  {pair_text(first, second, meteor)} at {time.format_ms(path.start)}")
-    if meteor.is_by_hand {
+  for i, pair in found.pairs {
+    path = pair.path
+    section.add("  {pair_text(first, second, pair)} at {time.format_ms(path.start)}")
+    if pair.is_by_hand {
       section.add(", paired by hand with the second clock {error_text(path.gap)}")
     }
 
     if first_pieces[i] is some(above) {
-      section.add(", a piece of {pair_text(first, second, found.meteors[above])}")
+      section.add(", a piece of {pair_text(first, second, found.pairs[above])}")
     }
 
     section.add("\n    from {point_text(path.begin)} to {point_text(path.end)}\n")
@@ -165,8 +165,8 @@ fn meteors_section(first: Station, second: Station, found: Pairing) -> Text {
   section
 }
 
-fn pair_text(first: Station, second: Station, meteor: Meteor) -> Text {
-  "{safe(first.streaks[meteor.first].name)} + {safe(second.streaks[meteor.second].name)}"
+fn pair_text(first: Station, second: Station, pair: Pair) -> Text {
+  "{safe(first.streaks[pair.first].name)} + {safe(second.streaks[pair.second].name)}"
 }
 
 fn unpaired_section(own: Station, other: Station, entries: [Unpaired], estimate: Estimate) -> Text {

@@ -81,8 +81,8 @@ spec fn pass_every_test(
 }
 
 spec fn is_paired_by_hand(side: Side, partner: Int, found: Pairing) -> Bool {
-  any meteor in found.meteors {
-    meteor.is_by_hand and partner == if side == :first { meteor.second } else { meteor.first }
+  any pair in found.pairs {
+    pair.is_by_hand and partner == if side == :first { pair.second } else { pair.first }
   }
 }
 
@@ -154,11 +154,11 @@ pub fn lone_starts(station: Station, unpaired: [Unpaired]) -> List<Moment> {
 }
 
 fn is_paired(side: Side, streak: Int, found: Pairing) -> Bool {
-  claim result == any meteor in found.meteors {
-    streak == if side == :first { meteor.first } else { meteor.second }
+  claim result == any pair in found.pairs {
+    streak == if side == :first { pair.first } else { pair.second }
   }
 
-  found.meteors.any(meteor => side.own_first(meteor.first, meteor.second).0 == streak)
+  found.pairs.any(pair => side.own_first(pair.first, pair.second).0 == streak)
 }
 
 // Returns none for a streak that looks like a meteor. `ups` has the zenith by each error that the
@@ -233,8 +233,8 @@ fn clue_from(
     :meteor(path) => {
       miss = pairing.timing_miss(path, found.clock)
       if miss > tolerance { return :mistimed(partner, miss) }
-      is_named = found.meteors.any(
-        meteor => meteor.is_by_hand and side.own_first(meteor.first, meteor.second).1 == partner
+      is_named = found.pairs.any(
+        pair => pair.is_by_hand and side.own_first(pair.first, pair.second).1 == partner
       )
       if is_named { :partner_named(partner) } else { :partner_taken(partner) }
     }

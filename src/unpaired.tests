@@ -9,7 +9,7 @@ fn reasons(
   seconds: List<Streak>,
   limits: Limits = usual,
 ) -> (List<Reason>, List<Reason>) {
-  found = pairing.pair(cameras, firsts, seconds, limits)
+  found = pairing.pair_streaks(cameras, firsts, seconds, limits)
   first = Station { name: "West", place: west, streaks: firsts }
   second = Station { name: "East", place: east, streaks: seconds }
   (

@@ -1,6 +1,7 @@
 // Proposes where to cut a night's votes, to look for a clock's jumps. A cut that's wrong only costs
 // time, since jumps.stet judges each division by the rules. One that's missed loses a jump.
-import ./clock { ErrorLine, Fit, Limits, Part, Vote }
+import ./clock { ErrorLine, Fit, Part, Vote }
+import ./limits { Limits }
 
 // A night with more votes has too many divisions to try.
 const max_quiet_votes = 32

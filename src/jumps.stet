@@ -1,7 +1,8 @@
 // Follows a clock that jumps in the night. It cuts the votes into stretches, corrects each as if it
 // were a night of its own, and keeps the best division whose parts hold together.
-import ./clock { Estimate, Fit, Limits, Part, Vote }
+import ./clock { Estimate, Fit, Part, Vote }
 import ./cuts { Cuts }
+import ./limits { Limits }
 
 // Each part has earned its correction, with pairs of its own, and each jump is real.
 pub spec fn qualifies(parts: [Part], votes: [Vote], limits: Limits) -> Bool {

@@ -5,7 +5,7 @@ import cli
 import io
 import system
 import ./by_hand
-import ./clock
+import ./limits { Limits, MaxDrift, MaxOffset, MinPairs, Tolerance }
 import ./pairing
 import ./report
 import ./station { Station }
@@ -15,10 +15,10 @@ import ./trajectory
 data Options {
   first: cli.File,                       // the station whose clock is trusted
   second: cli.File,                      // the station whose clock may be off
-  max_offset: clock.MaxOffset = 10m,     // the largest clock error to look for
-  max_drift: clock.MaxDrift = 2.0,       // the fastest drift to look for, in seconds an hour
-  tolerance: clock.Tolerance = 500ms,    // how far a pair's timing may be from the corrected clock
-  min_pairs: clock.MinPairs = 4,         // the independent pairs that a clock correction needs
+  max_offset: MaxOffset = 10m,           // the largest clock error to look for
+  max_drift: MaxDrift = 2.0,             // the fastest drift to look for, in seconds an hour
+  tolerance: Tolerance = 500ms,          // how far a pair's timing may be from the corrected clock
+  min_pairs: MinPairs = 4,               // the independent pairs that a clock correction needs
   min_angle: trajectory.Degrees = 10.0,  // the least angle between the cameras' planes, in degrees
   pair: List<by_hand.PairName>,          // a streak of each station, to pair whatever their gap
 }
@@ -41,7 +41,7 @@ fn run(options: Options) {
     min_angle: options.min_angle,
   }
 
-  limits = clock.Limits {
+  limits = Limits {
     max_offset: options.max_offset,
     max_drift: options.max_drift,
     tolerance: options.tolerance,

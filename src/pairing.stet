@@ -1,6 +1,7 @@
 // Finds the meteors that two stations shared. Streaks are named by their positions in their lists.
-import ./clock { Estimate, Fit, Limits, Vote }
+import ./clock { Estimate, Fit, Vote }
 import ./jumps
+import ./limits { Limits }
 import ./pieces
 import ./streak { Streak }
 import ./thin

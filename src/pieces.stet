@@ -1,7 +1,7 @@
 // Finds the pairs that are pieces of one meteor, so that it's counted once, both in the report and
 // toward the clock's correction.
 import graph
-import ./clock { Limits }
+import ./limits { Limits }
 import ./trajectory { Trajectory }
 
 const max_pause = 2s

@@ -3,8 +3,9 @@ import printf
 import time
 import unicode
 import ./by_hand { Refusal }
-import ./clock { Estimate, Fit, Limits, MaxDrift, Part }
+import ./clock { Estimate, Fit, Part }
 import ./earth { Place }
+import ./limits { Limits, MaxDrift }
 import ./pairing { Pair, Pairing }
 import ./pieces
 import ./station { Station }

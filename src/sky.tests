@@ -1,6 +1,7 @@
 // A made-up sky for the tests: flights with known paths, and the streaks that cameras see of them.
-import ./clock { ErrorLine, Fit, Limits, Part, Vote }
+import ./clock { ErrorLine, Fit, Part, Vote }
 import ./earth { Place, turned_east }
+import ./limits { Limits }
 import ./streak { Sample, Streak }
 import ./trajectory { Cameras }
 

@@ -1,5 +1,6 @@
 // Finds signs of a jump that left too few pairs to correct. Nothing here affects the pairing.
-import ./clock { Estimate, Fit, Limits, Part, Vote }
+import ./clock { Estimate, Fit, Part, Vote }
+import ./limits { Limits }
 
 // For each stretch that's outside the parts, in order of time, its largest group of two or more
 // independent votes that agree. `spare` has the votes whose streaks are both unpaired.

@@ -1,5 +1,5 @@
-import ./clock { Limits }
 import ./earth { Place }
+import ./limits { Limits }
 import ./sky { Flight, cameras, dusk, east, place, usual, west }
 import ./streak { Sample }
 

@@ -1,5 +1,6 @@
 // Decides what a report should warn of, about a correction. Nothing here affects the pairing.
-import ./clock { Fit, Limits, MaxDrift, Part }
+import ./clock { Fit, Part }
+import ./limits { Limits, MaxDrift }
 
 // The drift is extended beyond a part's pairs, so it's rough if they span less than this.
 pub const min_span_for_drift = 30m

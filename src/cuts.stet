@@ -1,6 +1,7 @@
 // Proposes where to cut a night's votes, to look for a clock's jumps. A cut that's wrong only costs
 // time, since jumps.stet judges each division by the rules. One that's missed loses a jump.
 import ./clock { ErrorLine, Fit, Part, Vote }
+import ./fitting
 import ./limits { Limits }
 
 // A night with more votes has too many divisions to try.
@@ -50,7 +51,7 @@ fn local_lines(votes: [Vote], limits: Limits) -> List<ErrorLine> {
   while steps <= votes.size {
     for step in 0..(steps - 1) {
       window = votes[(votes.size * step / steps)..(votes.size * (step + 2) / steps)]
-      fit = clock.closest_fit(window, limits)
+      fit = fitting.closest_fit(window, limits)
       if fit.support.size < 2 or lines.any(line => stands_in_for(line, fit, limits)) { continue }
       if is_likely(fit, window, limits) { lines.push(fit.line) }
     }
@@ -65,7 +66,7 @@ fn local_lines(votes: [Vote], limits: Limits) -> List<ErrorLine> {
 // none of its neighbours'.
 fn is_likely(fit: Fit, window: [Vote], limits: Limits) -> Bool {
   2 * fit.support.size >= window.size
-    or Part { fit, rival: fit.rival_among(window, limits) }.stands_out()
+    or Part { fit, rival: fitting.rival_of(fit, window, limits) }.stands_out()
 }
 
 // It isn't enough that the fit's pairs agree with the line, which may slant across a small jump.

@@ -2,6 +2,7 @@
 // were a night of its own, and keeps the best division whose parts hold together.
 import ./clock { Estimate, Fit, Part, Vote }
 import ./cuts { Cuts }
+import ./fitting
 import ./limits { Limits }
 
 // Each part has earned its correction, with pairs of its own, and each jump is real.
@@ -41,7 +42,7 @@ pub fn follow(votes: [Vote], limits: Limits) -> Estimate {
   claim if result is :corrected(parts) { qualifies(parts, votes, limits) }
   claim if result is :too_few(pairs) { pairs < limits.min_pairs }
 
-  steady = clock.estimate(votes, limits)
+  steady = fitting.steady_estimate(votes, limits)
 
   // If every vote agrees with one line, there's nothing for a jump to explain.
   if steady is :corrected([Part { rival: 0, .. }]) { return steady }
@@ -61,7 +62,7 @@ pub fn follow(votes: [Vote], limits: Limits) -> Estimate {
 
 // The lowest has the most pairs, then the fewest parts, and then the straightest.
 fn rank(parts: [Part], limits: Limits) -> (Int, Int, F64) {
-  scatter = parts.sum(part => clock.scatter_of(part.fit.support, limits))
+  scatter = parts.sum(part => fitting.scatter_of(part.fit.support, limits))
   (-parts.sum(part => part.fit.support.size), parts.size, scatter)
 }
 
@@ -107,7 +108,7 @@ fn best_with(
   proved require every earlier in divisions { qualifies(earlier, votes, limits) }
   claim if result is some(parts) { qualifies(parts, votes, limits) }
 
-  :corrected([part]) = clock.estimate(votes[from..to], limits) else return none
+  :corrected([part]) = fitting.steady_estimate(votes[from..to], limits) else return none
   if from == 0 { return [part] }
 
   var found = List<List<Part>>()
@@ -135,7 +136,7 @@ fn apart_from(earlier: [Part], part: Part, stretch: [Vote], limits: Limits) -> P
 
   if part.fit.support.all(vote => comes_after(vote, earlier)) { return part }
   free = stretch.filter(vote => comes_after(vote, earlier))
-  :corrected([refitted]) = clock.estimate(free, limits) else return none
+  :corrected([refitted]) = fitting.steady_estimate(free, limits) else return none
   refitted
 }
 
@@ -155,7 +156,7 @@ fn joined(earlier: [Part], next: Part, votes: [Vote], to: Int, limits: Limits) -
   var parts = earlier + [next]
   for i in (parts.size - 2)..parts.size {
     in_reach = votes[..to].filter(vote => clock.is_in_reach(vote.time, parts, i))
-    parts[i].rival = parts[i].fit.rival_among(in_reach, limits)
+    parts[i].rival = fitting.rival_of(parts[i].fit, in_reach, limits)
     if not parts[i].stands_out() { return none }
   }
 

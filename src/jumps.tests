@@ -123,7 +123,7 @@ fn qualifies(fits: [Fit], votes: [Vote]) -> Bool {
   for i, fit in fits {
     from = if i > 0 { fits[i - 1].end() } else { dusk - 24h }
     to = fits.get(i + 1)?.start() else (dusk + 240h)
-    rival = fit.rival_among(votes.filter(vote => from < vote.time < to), usual)
+    rival = fitting.rival_of(fit, votes.filter(vote => from < vote.time < to), usual)
     if fit.support.size < 3 or fit.support.size <= 2 * rival { return false }
     next = fits.get(i + 1) else continue
     midway = fit.end() + (to - fit.end()) / 2
@@ -150,7 +150,7 @@ fn best_by_model(fits: [Fit], from: Int, votes: [Vote]) -> (Int, Int) {
 
   var best = (0, 0)
   for to in (from + 1)..=votes.size {
-    :corrected([part]) = clock.estimate(votes[from..to], usual) else continue
+    :corrected([part]) = fitting.steady_estimate(votes[from..to], usual) else continue
     best = max(best, best_by_model(fits + [part.fit], to, votes))
   }
 
@@ -164,7 +164,7 @@ fn expect_best_on_quiet_night(seed: Int) {
   fits = if found is :corrected(parts) { parts.map(part => part.fit) } else { [] }
   expect qualifies(fits, votes)
   expect (fits.sum(fit => fit.support.size), -fits.size) >= best_by_model([], 0, votes)
-  if fits.size < 2 { expect found == clock.estimate(votes, usual) }
+  if fits.size < 2 { expect found == fitting.steady_estimate(votes, usual) }
 }
 
 test "a correction qualifies, and is as good as any that cutting the night could give" (seed: u16) {
@@ -265,7 +265,7 @@ test "timing that's too loose for the tolerance neither hides a jump nor makes o
 
 test "a steady clock keeps the correction that one line gives it" (size: PartSize, seed: u16) {
   votes = busy_night([3 * size], 0s, 330ms, seed)
-  expect follow(votes, usual) == clock.estimate(votes, usual)
+  expect follow(votes, usual) == fitting.steady_estimate(votes, usual)
 }
 
 // Up to three tightly timed parts, of two hours each. Among each one's pairs, a few on another gap
@@ -297,7 +297,7 @@ test "no part is corrected for if the other pairs in its reach would earn half a
         from < vote.time < to and (vote.gap - part.fit.line.at(vote.time)).abs() > 500ms
       })
 
-      :corrected([other]) = clock.estimate(others, usual) else continue
+      :corrected([other]) = fitting.steady_estimate(others, usual) else continue
       expect part.rival >= other.fit.support.size
       expect part.fit.support.size > 2 * other.fit.support.size
     }

@@ -1,5 +1,6 @@
 // Finds signs of a jump that left too few pairs to correct. Nothing here affects the pairing.
 import ./clock { Estimate, Fit, Part, Vote }
+import ./fitting
 import ./limits { Limits }
 
 // For each stretch that's outside the parts, in order of time, its largest group of two or more
@@ -15,7 +16,7 @@ pub fn groups(estimate: Estimate, spare: [Vote], limits: Limits) -> List<Fit> {
   var found = List<Fit>()
   for next in 0..=parts.size {
     stretch = spare.filter(vote => is_just_before(next, parts, vote.time))
-    group = clock.largest_group(stretch, limits)
+    group = fitting.largest_group(stretch, limits)
     if group.support.size >= 2 { found.push(group) }
   }
 

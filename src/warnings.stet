@@ -1,5 +1,6 @@
 // Decides what a report should warn of, about a correction. Nothing here affects the pairing.
 import ./clock { Fit, Part }
+import ./fitting
 import ./limits { Limits, MaxDrift }
 
 // The drift is extended beyond a part's pairs, so it's rough if they span less than this.
@@ -43,7 +44,11 @@ pub fn about(parts: [Part], left_out: [Fit], lone_starts: [Moment], limits: Limi
 fn about_part(part: Part, part_count: Int, limits: Limits) -> PartWarnings {
   PartWarnings {
     is_drift_rough: part.fit.end() - part.fit.start() < min_span_for_drift,
-    drift_limit_reached: if part.fit.is_at_drift_limit(limits) { limits.max_drift } else { none },
+    drift_limit_reached: if fitting.is_at_drift_limit(part.fit, limits) {
+      limits.max_drift
+    } else {
+      none
+    },
     may_be_chance: part_count > 1 and barely_stands_out(part),
   }
 }

@@ -81,9 +81,18 @@ test "one line that takes in every pair beats two" {
   expect counts(run(3, 0h, 0s) + run(3, 2h, 1500ms) + [(5h, 99s)]) == [(6, 1)]
 }
 
-test "a pair that fits both lines goes where it's straighter" {
+test "a pair between two lines goes to the only part whose line would still take it in" {
   (gap, expected) = each((550ms, [(5, 0), (4, 0)]), (650ms, [(4, 0), (5, 0)]))
   expect counts(run(4, 0h, 0s) + [(1h, gap)] + run(4, 2h, 1200ms), no_drift) == expected
+}
+
+test "a pair that fits both lines goes where it's straighter" {
+  (gap, expected) = each((590ms, [(5, 0), (4, 0)]), (610ms, [(4, 0), (5, 0)]))
+  points = run(4, 0h, 0s) + [(1h, gap)] + run(4, 2h, 1200ms)
+
+  // Either part would take it in, so both divisions have as many pairs.
+  expect counts(points[..5], no_drift) == [(5, 0)] and counts(points[4..], no_drift) == [(5, 0)]
+  expect counts(points, no_drift) == expected
 }
 
 // A few pairs on each of up to three lines, with up to three strays. Some come close together, some

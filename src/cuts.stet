@@ -1,5 +1,6 @@
-// Proposes where to cut a night's votes, to look for a clock's jumps. A cut that's wrong only costs
-// time, since jumps.stet judges each division by the rules. One that's missed loses a jump.
+// Proposes where to cut a night's votes, to look for a clock's jumps. A wrong cut can't break a
+// rule, since jumps.stet judges each division. But a jump can be lost if its cut is missed, or if a
+// part has more wrong cuts in it than a stretch can pass over.
 import ./clock { ErrorLine, Fit, Part, Vote }
 import ./fitting
 import ./limits { Limits }

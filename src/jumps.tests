@@ -119,8 +119,9 @@ fn quiet_night(edit rng: random.Rng) -> List<Vote> {
   votes.sorted_by(vote => vote.time)
 }
 
-// The ticket's rules, on a finished correction.
-fn qualifies(fits: [Fit], votes: [Vote]) -> Bool {
+// README.md's rules under "Jumps", with the usual limits. They're written out again so that the
+// slow model doesn't depend on the search's own checks, or on the spec function `qualifies`.
+fn meets_rules_for_parts(fits: [Fit], votes: [Vote]) -> Bool {
   pairs = fits.flat_map(fit => fit.support)
   for j, later in pairs {
     for earlier in pairs[..j] {
@@ -150,7 +151,7 @@ fn qualifies(fits: [Fit], votes: [Vote]) -> Bool {
 // best's pairs and parts, with the parts negated so that more is better, or zeros.
 fn best_by_model(fits: [Fit], from: Int, votes: [Vote]) -> (Int, Int) {
   if from == votes.size {
-    return if qualifies(fits, votes) {
+    return if meets_rules_for_parts(fits, votes) {
       (fits.sum(fit => fit.support.size), -fits.size)
     } else {
       (0, 0)
@@ -171,7 +172,7 @@ fn expect_best_on_quiet_night(seed: Int) {
   votes = quiet_night(edit rng)
   found = follow(votes, usual)
   fits = if found is :corrected(parts) { parts.map(part => part.fit) } else { [] }
-  expect qualifies(fits, votes)
+  expect meets_rules_for_parts(fits, votes)
   expect (fits.sum(fit => fit.support.size), -fits.size) >= best_by_model([], 0, votes)
   if fits.size < 2 { expect found == fitting.steady_estimate(votes, usual) }
 }
@@ -233,7 +234,7 @@ test "on a busy night, there may be more jumps than one part's stretch could pas
 
 // A pair a minute, in parts of these sizes. Cloud comes twice, anywhere in the night. In each spell
 // of it, three chance pairs agree on one gap and two on another, so no spell can be a part.
-fn cloudy_night(sizes: [Int], edit rng: random.Rng) -> List<Vote> {
+fn night_with_chance_spells(sizes: [Int], edit rng: random.Rng) -> List<Vote> {
   var runs = List<List<Duration>>()
   for i, size in sizes {
     for _ in 0..size { runs.push([-43s * i + 1ms * rng.between(-100, 100)]) }
@@ -259,7 +260,7 @@ fn cloudy_night(sizes: [Int], edit rng: random.Rng) -> List<Vote> {
 test "every jump is found, however long the cameras have only chance pairs" (seed: u16) {
   var rng = random.new(seed), sizes = List<Int>()
   for _ in 0..(2 + rng.below(3)) { sizes.push(12 + rng.below(20)) }
-  found = follow(cloudy_night(sizes, edit rng), usual)
+  found = follow(night_with_chance_spells(sizes, edit rng), usual)
   fits = if found is :corrected(parts) { parts.map(part => part.fit) } else { [] }
   expect fits.size == sizes.size
   for i, fit in fits {

@@ -1,14 +1,19 @@
 # One Meteor, Two Cameras
 
-`meteors` pairs the streaks that two distant sky cameras recorded in one night. It works out the
-second camera's clock error from the time gaps that recur, even if that clock jumped in the night.
-It keeps the pairs whose sight lines meet at a meteor's height and speed, and gives a likely reason
-for every streak that's left over.
+`meteors` is for two volunteers whose sky cameras watch the same night from distant stations. It
+finds the meteors that both cameras saw, and gives each one's path, height and speed. One station's
+clock may be off, drift or even jump, so it first works out that error. It also gives a likely
+reason for every streak that's left over, such as an aircraft or an insect.
+
+## Running it
+
+Build the program in this folder, and then give it one file from each station:
 
     stet build -o tmp/meteors
     tmp/meteors examples/mildura.csv examples/renmark.csv
 
-The examples are a simulated night, on which Renmark's clock gained 0.6 s an hour:
+The examples are a simulated night, on which Renmark's clock gained 0.6 s an hour. This is their
+report:
 
 ```
 Stations, 130 km apart
@@ -48,10 +53,26 @@ Unpaired at Renmark, by its own clock: 4
   R8  2026-12-14T15:46:01.452Z  insect: crooked, or too fast for a meteor
 ```
 
-Speeds are averages over the path. Speeds and radiants are as seen from the ground, with no
-correction for the Earth's gravity or spin.
+A *streak* is one detection by one camera. A *pair* is two streaks, one from each camera, that are
+taken to be one meteor, and its *gap* is how far apart the two clocks timed it. The clock is
+corrected when enough pairs agree on a gap, and far fewer agree on any other. Otherwise the report
+says so, and suggests which options to raise. If the clock jumped, the correction has a *part* for
+each side of the jump.
+
+Each meteor's path runs from one height and place to another. Its *radiant* is the point among the
+stars that it came from, and its speed is an average over the path. Both are as seen from the
+ground, with no correction for the Earth's gravity or spin. Each camera sees the path in a plane,
+and the wider the angle at which the two planes cross, the better the path is fixed.
+
+**Name the station whose clock you trust first.** Gaps can't tell which clock is off, and trusting
+the wrong one moves the paths. In simulations, an error of 42 s typically moved them by 0.5 km, but
+one moved by 5.7 km. At 9 minutes, one moved by 72 km. These are measurements, and not bounds. At 30
+minutes, most true pairs were lost. The report reminds you of the order if the error at any part's
+first or last pair is 60 s or more.
 
 ## A station's file
+
+Each station's night is a CSV file that begins like this:
 
 ```
 # station: Mildura
@@ -72,11 +93,6 @@ ignored, since a spreadsheet adds them.
 
 ## Options
 
-Name the station whose clock you trust first. Time gaps can't tell which clock is off, and trusting
-the wrong one moves paths, by up to 2 km at 42 s and 24 km at 9 minutes. At 30 minutes, the true
-pairs are lost. The report reminds you if the error at any part's first or last pair is 60 s or
-more.
-
 | Option | Default | Range | Meaning |
 |-|-|-|-|
 | `--max-offset` | `10m` | 0s to 24h | The largest clock error to look for. Raise it if a time zone may be wrong. |
@@ -86,8 +102,13 @@ more.
 | `--min-angle` | `10` | 1 to 90 | The least angle between the cameras' planes, in degrees |
 | `--pair` | none | | Two streaks to pair by hand, as in `A2+B1`. It may be given more than once. |
 
-It exits with 0 after a report, even an empty one, with 1 for a mistake in a file, with 2 for a bad
-option or a file that can't be read, and with 3 if the report couldn't be written.
+The program exits with 0 after a report, even an empty one, with 1 for a mistake in a file, with 2
+for a bad option or a file that can't be read, and with 3 if the report couldn't be written.
+
+A shower's peak, with 3,000 streaks at each station, takes about a second, or several if the clock
+jumps often. Wide limits slow it down: with hourly jumps, it takes well over a minute with
+`--max-offset 2h --max-drift 60`. A night with 20,000 streaks at each station takes up to a minute,
+or several if the clock jumps or the cameras share nothing for hours.
 
 ## Pairing by hand
 
@@ -104,6 +125,71 @@ station that you trust first. The report doesn't remind you of that for a named 
 A named pair still has to pass the geometry below. One that doesn't is a bad option, and the message
 gives the test that it failed. So is a value with no `+`, a name that its station doesn't have, or a
 streak that's named with two partners.
+
+## Limits
+
+The program hasn't been tried on real cameras' data. The figures here are from simulated nights.
+
+### In the files
+
+- **A slip in a station's position** gives wrong paths in a clean report, so check both positions.
+  Writing 140°45' as `140.45`, and not `140.75`, typically moved heights by 21 km.
+- **One stray row** can make a meteor's streak crooked, so that it's called an insect. A row that's
+  out by 1° is often enough.
+- **Two detections with one name** are read as one streak, as when a counter restarts at a reboot.
+- **A line above the table can't be in quotes,** which is how a spreadsheet writes one that contains
+  a comma. Remove the quotes, or the file is refused.
+- **Directions from a fixed mount** may have been worked out from the mount and a wrong clock, and
+  not against the stars. They're then off by a degree for each four minutes of error. They aren't
+  corrected. At 9 minutes, the most that a path was seen to move was 13 km.
+- **A file that's cut inside its last number** is read without complaint, with a wrong direction,
+  since a file needn't end with a line break. That can cost a thin night its correction.
+
+### In the meteors
+
+- **A rough path** is printed as exactly as a good one. For faint, distant meteors with noisy
+  directions, 13 of 164 radiants were over 10° out.
+- **Two meteors of one shower** that fly side by side at one moment, each seen by only one camera,
+  can't be told from one meteor. That made 5 of 1,415 pairs on a shower's peak, and 86 of 9,413 on a
+  night with 20,000 streaks at each station. Far more rarely, two unrelated meteors pass too.
+- **A meteor that was recorded in pieces** can count twice, since noise in its directions or timing
+  can put one piece too far from where the other was heading.
+- **`--pair` can refuse a real fireball** that cloud partly hid, if the cameras saw different
+  stretches of it, or only its low end.
+- **`--pair` can't name a first station's streak that has a `+`** in its name.
+- **Naming the pairs of a stretch that's too thin to correct** can leave its last pair's streaks as
+  "one camera only", since one pair doesn't show a jump.
+
+### In the clock
+
+- **A clock that's over 24 hours out** can't be corrected, though the report still suggests raising
+  `--max-offset`.
+- **Once the cameras stop sharing meteors,** chance pairs can bend the drift. They also often
+  suggest a jump, with "The clock may have jumped", though the clock was steady.
+- **Gaps can't tell which clock jumped,** so every jump is put down to the second clock. If the
+  first jumped back, the parts overlap in the times that it repeated, and some meteors there are
+  lost.
+- **A stretch between two jumps isn't corrected** if it has fewer than `--min-pairs` pairs of its
+  own, and those pairs count against the parts beside it, which can cost the night its correction.
+  It isn't pointed out if it has only one pair, or if the clock came back to the same line
+  afterward. Two chance pairs can also bring up "The clock may have jumped".
+- **A jump beyond `--max-offset` isn't found,** and "No pair checks the clock" is only a hint. It
+  also appears when all is well, as when cloud covered the second camera. And it's missing if the
+  jump left too few lone streaks, or only ones within an hour of the pairs. It's missing too if the
+  clock jumped back later, or if chance pairs on a busy night carry the correction on past the jump.
+- **Chance pairs can earn a part of the correction** on a busy night, so that a steady
+  clock seems to jump and they're listed as meteors. "This part barely stands out" is only a hint
+  too. A real part with few pairs can get it. A chance part doesn't if it has 10 pairs, or over four
+  times its next best gap's, and nor does a correction's only part.
+- **Each part is a straight line.** A drift that changes, or is beyond `--max-drift`, loses meteors
+  or is shown as small jumps. Rarely, so is timing that's too loose for `--tolerance`. So is a
+  steady clock on a very busy night, if the cameras share nothing for hours in the middle of it,
+  since chance pairs there tilt the lines on either side.
+- **A small jump** of up to twice `--tolerance` is never shown, and nor is a larger one if one
+  slanted line takes in as many pairs.
+- **Not every way to divide a busy night is tried.** With up to 32 pairs that vote, the program
+  tries a jump between every two. With more, it tries only where the gaps seem to change. What it
+  reports still meets the rules, but it may miss a thin part or a jump of a second or two.
 
 ## How it decides
 
@@ -129,7 +215,8 @@ streak that's named with two partners.
   lines have to differ by over twice `--tolerance`, and each needs `--min-pairs` pairs that are
   beyond `--tolerance` from the other's line. The correction with the most pairs wins, then the one
   with the fewest parts, and then the straightest. If one of several parts has under 10 pairs, and
-  at most four times as many as its next best gap, the report warns that it barely stands out.
+  at most four times as many as its next best gap, the report warns that it barely stands out. These
+  rules alone decide whether the clock jumped, however loose the timing is.
 - **Thin stretches.** Before, between or after the parts, two or more independent pairs of unpaired
   streaks may agree on another gap. The report then says that the clock may have jumped, and gives
   those streaks as "clock unknown". They stay unpaired.
@@ -147,47 +234,10 @@ streak that's named with two partners.
   2 s, or slows or swerves by over 3 km meanwhile. And two that fly together, within 3 km of each
   other, count as one.
 
-Two meteors of one shower that fly side by side at one moment, each seen by only one camera, can't
-be told from one meteor. That made 5 of 1,415 pairs on a simulated shower's peak, and 86 of 9,413 on
-a night with 20,000 streaks at each station. Far more rarely, two unrelated meteors pass too. The
-peak, with 3,000 streaks at each station, takes about a second, or a few with a dozen jumps or more.
-20,000 take up to a minute, or several if the clock jumps or the cameras share nothing for hours.
-
-## What it can't see
-
-- **Directions from a fixed mount.** If they were worked out from the mount and a wrong clock, and
-  not against the stars, they're off by a degree for each four minutes of error. They aren't
-  corrected. At 9 minutes that moves paths by up to 11 km.
-- **A file that's cut inside its last number.** A file needn't end with a line break, so it's read
-  without complaint, with a wrong direction. That can cost a thin night its correction.
-- **Which clock jumped.** Gaps can't tell, so every jump is put down to the second clock. If the
-  first jumped back, the parts overlap in the times that it repeated, and some meteors there are
-  lost.
-- **A stretch with too few meteors.** With fewer than `--min-pairs` pairs between two jumps, it
-  isn't corrected, and its pairs count against the parts beside it, which can cost the night its
-  correction. It isn't pointed out if it has only one pair, or if the clock came back to the same
-  line afterward. Two chance pairs can also bring up "The clock may have jumped".
-- **A jump beyond `--max-offset`.** "No pair checks the clock" is only a hint. It also appears when
-  all is well, as when cloud covered the second camera. And it's missing if the jump left too few
-  lone streaks, or only ones within an hour of the pairs. It's missing too if the clock jumped back
-  later, or if chance pairs on a busy night carry the correction on past the jump.
-- **A part that's only chance.** On a busy night, chance pairs can earn a part, so that a steady
-  clock seems to jump and they're listed as meteors. "This part barely stands out" is only a hint
-  too. A real part with few pairs can get it. A chance part doesn't if it has 10 pairs, or over four
-  times its next best gap's, and nor does a correction's only part.
-- **A drift that bends.** Each part is a straight line. A drift that changes, or is beyond
-  `--max-drift`, loses meteors or is shown as small jumps. Rarely, so is timing that's too loose for
-  `--tolerance`. So is a steady clock on a very busy night, if the cameras share nothing for hours in
-  the middle of it, since chance pairs there tilt the lines on either side.
-- **A small jump.** One of up to twice `--tolerance` is never shown, and nor is a larger one if one
-  slanted line takes in as many pairs.
-- **Every way to divide a busy night.** With up to 32 pairs that vote, it tries a jump between every
-  two. With more, it tries only where the gaps seem to change. What it reports still meets the
-  rules, but it may miss a thin part or a jump of a second or two.
-
 ## What's proved, and what's tested
 
-These are proved of what the program finds, before it's written out as a report:
+A rule that's proved holds for every input, while one that's tested held for the inputs that were
+tried. These are proved of what the program finds, before it's written out as a report:
 
 - No streak is in two meteors, and each streak that's in none is listed once as unpaired.
 - Every meteor's path was worked out from its own two streaks, which are both straight. It has a
@@ -230,27 +280,38 @@ called "one camera only".
 The proofs take the program's word for heights, speeds, angles, distances and gaps, and for which
 streaks are straight or overlap in time. They don't rule out a crash. These are only tested:
 
-- That it computes those things rightly. They're compared with published values, with generated
-  flights, and with simulated nights whose truth is known.
-- That the real clock error and the real pairs are found, that the closer of two rivals wins, and
-  that chance seldom yields a correction.
-- That the jumps are found, and the best division chosen. On generated quiet nights, that's compared
+- Those things are computed rightly. They're compared with published values, with generated flights,
+  and with simulated nights whose truth is known.
+- The real clock error and the real pairs are found, the closer of two rivals wins, and chance
+  seldom yields a correction.
+- The jumps are found, and the best division is chosen. On generated quiet nights, that's compared
   with a slow search of every division. Busy nights are also tried with hours of cloud.
-- The limit on drift.
-- Finding the thin stretches, and the largest group in each.
-- That a path doesn't climb, and that sight lines meet in front of the cameras, above the horizon.
-- The reasons that go by a streak's looks, and which reason is given when several apply.
-- That the report names the option to raise when the clock is beyond its limit all night, and gives
+- The drift stays within its limit.
+- The thin stretches are found, with the largest group in each.
+- A path doesn't climb, and sight lines meet in front of the cameras, above the horizon.
+- The reasons that go by a streak's looks are right, and so is the choice when several apply.
+- The report names the option to raise when the clock is beyond its limit all night, and gives
   "No pair checks the clock" and "This part barely stands out" by the rules above.
-- Finding the streaks that `--pair` names, refusing it only for the reasons above, and writing
-  "paired by hand" for each marked pair. Also that a named pair's second streak is rightly moved to
-  the first's date, which is done before its geometry is tested.
-- That every piece is recognised, with a pause of up to 2 s and no more, and that `Shared meteors:`
-  is the number of listed pairs that aren't pieces.
-- That a report with no correction says what depends on the clocks, and that one with a correction
-  warns of a rough drift or of a large error.
-- Reading the files and the options, and writing the report. On generated nights, each streak in the
-  files has to appear in the report just once.
+- `--pair` finds the streaks that it names, and is refused only for the reasons above. Each marked
+  pair is written as "paired by hand". A named pair's second streak is rightly moved to the first's
+  date, which is done before its geometry is tested.
+- Every piece is recognised, with a pause of up to 2 s and no more, and `Shared meteors:` is the
+  number of listed pairs that aren't pieces.
+- A report with no correction says what depends on the clocks, and one with a correction warns of a
+  rough drift or of a large error.
+- The files and the options are read rightly, and the report is written rightly. On generated
+  nights, each streak in the files has to appear in the report just once.
 
-The ranges of the options and of a file's numbers are checked on every run. It hasn't been tried on
-real cameras' data. slow/more_cloudy.py tries more large nights than `stet test --scripts` does.
+The ranges of the options and of a file's numbers are checked on every run.
+
+## Changing the program
+
+NOTES.md has the rules that must always hold. In the code, start at `pair_streaks` in
+src/pairing.stet, which gathers the votes, has src/jumps.stet find the correction, and makes the
+pairs. Each module's tests are beside it, and those of whole reports are in src/end_to_end/. These
+commands prove the claims and run the tests:
+
+    stet prove --thorough
+    stet test --thorough --scripts
+
+slow/more_cloudy.py tries more large nights than the tests do.
